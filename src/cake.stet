@@ -1,0 +1,77 @@
+// A cake, its toppings, and what a knife feels in it.
+import arrays
+import random { Rng }
+import ./ring { Spot, spot_count }
+
+pub table Topping | symbol: Str | title: Str {
+  cherry          | "@"         | "cherry"
+  almond          | "%"         | "almond"
+  sugar           | "*"         | "sugar"
+  orange          | "~"         | "orange"
+}
+
+pub type Toppings = [Topping; spot_count]
+
+// Nothing changes a cake once it is made.
+pub type Cake { pub readonly toppings: Toppings, pub readonly bean: Spot }
+
+pub fn Cake.new(toppings: Toppings, bean: Spot) -> Cake { Cake { toppings, bean } }
+
+// Toppings lie in patches, two of each kind, so that guests disagree about which side is best.
+const patch_widths = [2, 2, 2, 2, 2, 2, 3, 3]
+
+pub fn bake(edit rng: Rng) -> Cake {
+  var kinds = Topping.all[..] + Topping.all, laid = List<Topping>()
+  rng.shuffle(edit kinds)
+  for patch, width in patch_widths { laid.grow_by(width, kinds[patch]) }
+
+  turn = rng.below(spot_count)
+  toppings: Toppings = arrays.filled_by(spot => laid[(spot + turn) % spot_count])
+  Cake(toppings, rng.below(spot_count))
+}
+
+pub type Feel = bean | bump | crumbs
+
+// What a knife at `spot` would feel if the bean were at `bean`.
+pub fn feel(spot: Spot, bean: Spot) -> Feel {
+  claim (result == :bean) == (spot == bean)
+  claim (result == :bump) == (ring.clockwise(spot, 1) == bean or ring.clockwise(bean, 1) == spot)
+
+  apart = (spot - bean).abs()
+  if apart == 0 { :bean } else if apart == 1 or apart == spot_count - 1 { :bump } else { :crumbs }
+}
+
+pub data Probe { spot: Spot, felt: Feel }
+
+pub fn Cake.probe(self, spot: Spot) -> Probe { Probe { spot, felt: feel(spot, @bean) } }
+
+// Whether the bean could be at this spot, as far as these probes can tell.
+pub fn allows(probes: [Probe], bean: Spot) -> Bool {
+  probes.all(probe => probe.felt == feel(probe.spot, bean))
+}
+
+pub fn possible_spots(probes: [Probe]) -> List<Spot> {
+  ring.all_spots.filter(spot => allows(probes, spot))
+}
+
+// Returns the bean's spot if the probes leave only one.
+pub fn located(probes: [Probe]) -> Spot? {
+  if possible_spots(probes) is [spot] { spot } else { none }
+}
+
+// A computer guest's next probe: one that leaves the fewest possible spots, if it goes badly.
+pub fn next_probe(probes: [Probe], edit rng: Rng) -> Spot {
+  possible = possible_spots(probes)
+  var spots = copy ring.all_spots
+  rng.shuffle(edit spots)  // Breaks ties at random.
+  spots.min_by(spot => most_left(possible, spot)) else panic("the ring has spots")
+}
+
+fn most_left(possible: [Spot], spot: Spot) -> Int {
+  var most = 0
+  for felt in Feel.all {
+    most = max(most, possible.count(bean => feel(spot, bean) == felt))
+  }
+
+  most
+}
