@@ -1,0 +1,82 @@
+// Where a guest thinks the bean is, and which slice that makes best.
+import arrays
+import ./cake { Probe }
+import ./ring { Cut, Slice, Spot, spot_count }
+import ./tastes { Appetite, crown_points }
+
+// The chance that the bean is at a spot is that spot's share of all the weight. Weights are whole
+// numbers, so that comparing two slices is exact.
+pub data Belief { weights: [u16; spot_count] }
+
+pub fn Belief.blank() -> Belief { Belief { weights: [1; spot_count] } }
+
+// Rules out the spots that the probes contradict.
+pub fn Belief.given(self, probes: [Probe]) -> Belief {
+  claim every spot in 0..spot_count {
+    result.weights[spot] == if cake.allows(probes, spot) { @weights[spot] } else { 0 }
+  }
+
+  Belief {
+    weights: arrays.filled_by(spot => if cake.allows(probes, spot) { @weights[spot] } else { 0 }),
+  }
+}
+
+pub fn Belief.total(self) -> Int { @weights.sum(weight => Int(weight)) }
+
+// The chance that the slice holds the bean, to the nearest percent.
+pub fn Belief.percent(self, cut: Cut, slice: Slice) -> Int {
+  require @total() > 0
+
+  (200 * cut.total(slice, @weights) + @total()) / (2 * @total())
+}
+
+// The points that a guest expects from a slice, times the belief's total weight.
+pub fn Belief.worth(self, appetite: Appetite, cut: Cut, slice: Slice) -> Int {
+  claim result == expected_points(self, appetite, cut, slice)
+
+  proof sum_splits(self, cut, slice, cut.total(slice, appetite), spot_count)
+  cut.total(slice, appetite) * @total() + crown_points * cut.total(slice, @weights)
+}
+
+// What it means to value a slice: what it would score with the bean at each spot, weighted by how
+// strongly the guest believes that the bean is there.
+pub spec fn expected_points(belief: Belief, appetite: Appetite, cut: Cut, slice: Slice) -> Int {
+  eaten = range_list(0, spot_count).sum(spot => {
+    if ring.covers(cut, slice, spot) { Int(appetite[spot]) } else { 0 }
+  })
+
+  range_list(0, spot_count).sum(bean => {
+    belief.weights[bean] * (eaten + if ring.covers(cut, slice, bean) { crown_points } else { 0 })
+  })
+}
+
+// Over the first `count` spots, the weighted score is a part for toppings plus a part for the
+// crown.
+proof fn sum_splits(belief: Belief, cut: Cut, slice: Slice, eaten: Int, count: Int) {
+  require 0 <= count <= spot_count
+  claim range_list(0, count).sum(bean => {
+    belief.weights[bean] * (eaten + if ring.covers(cut, slice, bean) { crown_points } else { 0 })
+  })
+    == eaten * belief.weights[..count].sum(weight => Int(weight))
+      + crown_points * range_list(0, count).sum(spot => {
+        if ring.covers(cut, slice, spot) { Int(belief.weights[spot]) } else { 0 }
+      })
+
+  if count > 0 { sum_splits(belief, cut, slice, eaten, count - 1) }
+}
+
+// Returns the best of the slices that are left. Of two that are as good, it returns the earlier.
+pub fn Belief.favorite(self, appetite: Appetite, cut: Cut, left: [Slice]) -> Slice {
+  require not left.is_empty()
+  claim left.has(result)
+  claim every other in left {
+    expected_points(self, appetite, cut, other) <= expected_points(self, appetite, cut, result)
+  }
+
+  var best = left[0]
+  for slice in left {
+    if @worth(appetite, cut, slice) > @worth(appetite, cut, best) { best = slice }
+  }
+
+  best
+}
