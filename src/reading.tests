@@ -1,0 +1,59 @@
+import ./cake { Probe }
+
+const plain: Appetite = [1; spot_count]
+const thirds = Cut { a: 0, b: 6, c: 12 }
+const sliver = Cut { a: 0, b: 1, c: 9 }
+
+fn chances(belief: Belief, cut: Cut) -> List<Int> {
+  Slice.all.map(slice => belief.percent(cut, slice))
+}
+
+test "an even cut says nothing" {
+  expect suspicious_slices(plain, thirds).is_empty()
+  expect chances(read_cut(plain, thirds, 90), thirds) == [33, 33, 33]
+}
+
+test "a sliver draws as much belief as the reader has trust" {
+  expect suspicious_slices(plain, sliver) == [:a]
+  expect chances(read_cut(plain, sliver, 0), sliver) == [6, 44, 50]
+  expect chances(read_cut(plain, sliver, 45), sliver) == [41, 28, 31]
+  expect chances(read_cut(plain, sliver, 90), sliver) == [76, 11, 13]
+}
+
+test "two slivers share the suspicion" {
+  cut = Cut { a: 0, b: 1, c: 2 }
+  expect suspicious_slices(plain, cut) == [:a, :b]
+  expect chances(read_cut(plain, cut, 90), cut) == [46, 46, 9]
+}
+
+test "a wide slice is suspicious if the cutter dislikes its toppings" {
+  picky: Appetite = arrays.filled_by(spot => if spot < 6 { 0 } else { 2 })
+  expect suspicious_slices(picky, thirds) == [:a]
+  expect chances(read_cut(picky, thirds, 90), thirds) == [93, 3, 3]
+}
+
+test "a cutter who likes nothing can't be read" {
+  expect read_cut([0; spot_count], sliver, 90) == Belief.blank()
+}
+
+test "a guest's own knife overrules the cut" {
+  belief = read_cut(plain, sliver, 90).given([Probe { spot: 0, felt: :crumbs }])
+  expect chances(belief, sliver) == [0, 47, 53]
+}
+
+test "the poorest slice never looks less likely than its width makes it" (
+  cutter: Appetite,
+  cut: Cut,
+  trust: Trust,
+) {
+  if Slice.all.filter(slice => shortfall(cutter, cut, slice) > 0) is [poorest] {
+    expect read_cut(cutter, cut, trust).percent(cut, poorest)
+      >= Belief.blank().percent(cut, poorest)
+  }
+}
+
+test "trust follows what a suspicious cut turned out to hold" {
+  expect trust_after(60, plain, sliver, 0) == 75
+  expect trust_after(60, plain, sliver, 5) == 30
+  expect trust_after(60, plain, thirds, 5) == 60
+}
