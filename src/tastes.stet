@@ -2,7 +2,7 @@
 import arrays
 import random { Rng }
 import ./cake { Topping, Toppings }
-import ./ring { Cut, Slice, spot_count }
+import ./ring { spot_count }
 
 pub const crown_points = 20
 
@@ -34,8 +34,4 @@ pub fn Tastes.appetite(self, toppings: Toppings) -> Appetite {
   claim every spot in 0..spot_count { result[spot] == @liking(toppings[spot]) }
 
   arrays.map(toppings, topping => u16(@liking(topping)))
-}
-
-pub fn Tastes.points(self, toppings: Toppings, cut: Cut, slice: Slice) -> Int {
-  cut.total(slice, @appetite(toppings))
 }

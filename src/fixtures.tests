@@ -1,0 +1,33 @@
+// A table and a cake that other tests share.
+import arrays
+import ./cake { Toppings }
+import ./guests { Guests, Seat }
+import ./scene { Scene }
+import ./tastes { Tastes }
+
+// Laid out as @@@%%***~~@@%%**~~.
+pub const toppings: Toppings = arrays.filled_by(spot => match spot {
+  0..=2 | 10..=11 => :cherry
+  3..=4 | 12..=13 => :almond
+  5..=7 | 14..=15 => :sugar
+  else => :orange
+})
+
+// The player, Odile and Marta.
+pub const trio = Guests {
+  rivals: [:odile, :marta],
+  tastes: [
+    Tastes { cherry: 0, almond: 3, sugar: 2, orange: 1 },
+    Tastes { cherry: 1, almond: 0, sugar: 3, orange: 2 },
+    Tastes { cherry: 2, almond: 1, sugar: 0, orange: 3 },
+  ],
+}
+
+pub fn scene_with(cutter: Seat) -> Scene {
+  Scene {
+    guests: trio,
+    toppings,
+    cutter,
+    trust: arrays.map(guests.seats, seat => trio.first_trust(seat)),
+  }
+}

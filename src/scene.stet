@@ -1,0 +1,51 @@
+// What the whole table can see of one cake, and how a computer guest picks from it.
+//
+// A scene doesn't hold the bean or anyone's probes, so a decision that's made from a scene and one
+// guest's probes can't peek.
+import ./belief { Belief }
+import ./cake { Probe, Toppings }
+import ./guests { Guests, Seat, seat_count }
+import ./reading { Trust }
+import ./ring { Cut, Slice }
+import ./tastes { Appetite }
+
+// `trust` is each seat's trust in this cutter, which follows from the earlier cakes.
+pub data Scene { guests: Guests, toppings: Toppings, cutter: Seat, trust: [Trust; seat_count] }
+
+// The order of choosing, which goes round the table from the cutter's left.
+pub fn Scene.order(self) -> [Seat; seat_count] {
+  [(@cutter + 1) % seat_count, (@cutter + 2) % seat_count, @cutter]
+}
+
+// The cutter has the knife for longer.
+pub fn Scene.probes_allowed(self, seat: Seat) -> Int {
+  if seat == @cutter { 4 } else { 2 }
+}
+
+pub fn Scene.appetite(self, seat: Seat) -> Appetite { @guests.tastes[seat].appetite(@toppings) }
+
+pub fn Scene.topping_points(self, seat: Seat, cut: Cut, slice: Slice) -> Int {
+  cut.total(slice, @appetite(seat))
+}
+
+// What a guest believes once they've seen the cut. A cutter learns nothing from their own.
+pub fn Scene.belief(self, seat: Seat, probes: [Probe], cut: Cut) -> Belief {
+  // No cut, however misleading, rules out a spot that the guest's own knife allows.
+  claim every spot in 0..ring.spot_count { (result.weights[spot] > 0) == cake.allows(probes, spot) }
+
+  if seat == @cutter { return Belief.blank().given(probes) }
+  reading.read_cut(@appetite(@cutter), cut, @trust[seat]).given(probes)
+}
+
+pub fn Scene.pick(self, seat: Seat, probes: [Probe], cut: Cut, left: [Slice]) -> Slice {
+  @belief(seat, probes, cut).favorite(@appetite(seat), cut, left)
+}
+
+// What the guest would have picked if they had read nothing into the cut.
+pub fn Scene.naive_pick(self, seat: Seat, probes: [Probe], cut: Cut, left: [Slice]) -> Slice {
+  Belief.blank().given(probes).favorite(@appetite(seat), cut, left)
+}
+
+pub fn slices_left(taken: [Slice]) -> List<Slice> {
+  Slice.all.filter(slice => not taken.has(slice))
+}
