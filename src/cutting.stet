@@ -1,0 +1,88 @@
+// How a computer guest cuts.
+//
+// A cutter tells a story about where the bean is, and cuts three slices that would be about equally
+// good if the story were true. Of those cuts, they choose the one that should leave them the most.
+import arrays
+import random { Rng }
+import ./belief { Belief }
+import ./cake { Probe }
+import ./guests { Character }
+import ./ring { Cut, Slice, Spot }
+import ./scene { Scene }
+import ./tastes { Appetite }
+
+pub type Plan =
+  | honest       // The story is what the knife felt.
+  | poker_face   // The story is that the knife felt nothing.
+  | decoy(Spot)  // The story is that the bean is at this spot, where the cutter knows it isn't.
+
+// How many points more uneven than it has to be a cut may be, and still fit the story.
+const slack_points = 2
+
+pub fn choose_cut(scene: Scene, cutter: Character, probes: [Probe], edit rng: Rng) -> (Plan, Cut) {
+  plan = think_of_plan(cutter, probes, edit rng)
+  cut = cut_for(scene, plan, probes, edit rng)
+
+  // Nobody cuts a decoy that they expect to be left with.
+  if plan is :decoy(spot) and expected_leftover(scene, cut) == cut.slice_at(spot) {
+    return (:honest, cut_for(scene, :honest, probes, edit rng))
+  }
+
+  (plan, cut)
+}
+
+fn think_of_plan(cutter: Character, probes: [Probe], edit rng: Rng) -> Plan {
+  roll = rng.below(100)
+  if roll < cutter.decoys {
+    empty_spots = ring.all_spots.filter(spot => not cake.allows(probes, spot))
+    if rng.choice(empty_spots) is some(spot) { return :decoy(spot) }
+  } else if roll < cutter.decoys + cutter.poker_faces {
+    if probes.any(probe => probe.felt != :crumbs) { return :poker_face }
+  }
+
+  :honest
+}
+
+fn story(plan: Plan, known: Belief) -> Belief {
+  match plan {
+    :honest => known
+    :poker_face => Belief.blank()
+    :decoy(spot) => Belief.blank().given([Probe { spot, felt: :bean }])
+  }
+}
+
+fn cut_for(scene: Scene, plan: Plan, probes: [Probe], edit rng: Rng) -> Cut {
+  appetite = scene.appetite(scene.cutter)
+  known = Belief.blank().given(probes)
+  told = story(plan, known)
+
+  var cuts = ring.all_cuts()
+  if plan is :decoy(spot) {
+    cuts.retain(cut => cut.total(cut.slice_at(spot), known.weights) == 0)
+  }
+
+  least = cuts.map(cut => unevenness(told, appetite, cut)).min() else panic("there's a cut")
+  cuts.retain(cut => unevenness(told, appetite, cut) <= least + slack_points * told.total())
+
+  rng.shuffle(edit cuts)  // Breaks ties at random.
+  cuts.max_by(cut => known.worth(appetite, cut, expected_leftover(scene, cut)))
+    else panic("the most even cut fits the story")
+}
+
+// The gap in worth between the best slice and the worst.
+fn unevenness(told: Belief, appetite: Appetite, cut: Cut) -> Int {
+  [a, b, c] = arrays.map(Slice.all, slice => told.worth(appetite, cut, slice))
+  max(a, max(b, c)) - min(a, min(b, c))
+}
+
+// The slice that the others would leave if their own probes had told them nothing.
+fn expected_leftover(scene: Scene, cut: Cut) -> Slice {
+  var left = copy Slice.all[..]
+  for seat in scene.order() {
+    if seat == scene.cutter { break }
+    taken = scene.pick(seat, [], cut, left)
+    left.retain(slice => slice != taken)
+  }
+
+  left[0]
+}

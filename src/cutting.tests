@@ -1,0 +1,60 @@
+import ./fixtures { scene_with }
+import ./reading { Trust }
+
+fn found_at(bean: Spot) -> List<Probe> { [Probe { spot: bean, felt: :bean }] }
+
+fn suspects(scene: Scene, cut: Cut) -> List<Slice> {
+  reading.suspicious_slices(scene.appetite(scene.cutter), cut)
+}
+
+test "an honest cut by someone who has found the bean points at it" {
+  var rng = random.new(1)
+  (scene, bean) = (scene_with(each(1, 2)), each(ring.all_spots))
+  cut = cut_for(scene, :honest, found_at(bean), edit rng)
+  expect suspects(scene, cut) == [cut.slice_at(bean)]
+}
+
+test "a poker face points nowhere" {
+  var rng = random.new(1)
+  scene = scene_with(each(1, 2))
+  cut = cut_for(scene, :poker_face, found_at(each(ring.all_spots)), edit rng)
+  expect suspects(scene, cut).is_empty()
+}
+
+test "a decoy points at a slice without the bean, even right beside it" {
+  var rng = random.new(1)
+  (scene, bean) = (scene_with(1), each(ring.all_spots))
+  decoy = ring.clockwise(bean, each(-1, 1, 9))
+  cut = cut_for(scene, :decoy(decoy), found_at(bean), edit rng)
+  expect suspects(scene, cut) == [cut.slice_at(decoy)]
+  expect cut.slice_at(decoy) != cut.slice_at(bean)
+}
+
+fn decoys_in_100_cuts(scene: Scene, cutter: Character) -> Int {
+  var rng = random.new(1), decoys = 0
+  for _ in 0..100 {
+    (plan, _) = choose_cut(scene, cutter, found_at(4), edit rng)
+    if plan is :decoy(_) { decoys += 1 }
+  }
+
+  decoys
+}
+
+test "Felix cuts more decoys than Odile, but not every time" {
+  scene = scene_with(2)
+  expect 0 < decoys_in_100_cuts(scene, :odile) < decoys_in_100_cuts(scene, :felix) < 100
+}
+
+// Not to none: a slice that's poor to the cutter may still tempt others by its toppings.
+test "a cutter whom nobody trusts cuts fewer decoys" {
+  distrusted = Scene { ..scene_with(2), trust: [0, 0, 0] }
+  expect decoys_in_100_cuts(distrusted, :felix) < decoys_in_100_cuts(scene_with(2), :felix)
+}
+
+test "nobody cuts a decoy that they expect to be left with" (seed: Int, bean: Spot, trust: Trust) {
+  var rng = random.new(seed)
+  scene = Scene { ..scene_with(2), trust: [trust; 3] }
+  if choose_cut(scene, :felix, found_at(bean), edit rng) is (:decoy(spot), cut) {
+    expect expected_leftover(scene, cut) != cut.slice_at(spot)
+  }
+}
