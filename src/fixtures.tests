@@ -1,7 +1,9 @@
-// A table and a cake that other tests share.
+// A table, a cake and a player that other tests share.
 import arrays
-import ./cake { Toppings }
+import ./cake { Probe, Toppings }
 import ./guests { Guests, Seat }
+import ./ring { Cut, Slice, Spot }
+import ./round { Event, Player }
 import ./scene { Scene }
 import ./tastes { Tastes }
 
@@ -30,4 +32,15 @@ pub fn scene_with(cutter: Seat) -> Scene {
     cutter,
     trust: arrays.map(guests.seats, seat => trio.first_trust(seat)),
   }
+}
+
+// A player who probes every third spot, always cuts the same way, and takes the first slice on
+// offer.
+pub data Stubborn { cut: Cut = Cut { a: 0, b: 1, c: 9 }, events: List<Event> = [] }
+
+pub Stubborn is Player {
+  fn probe(edit self, _scene: Scene, probes: [Probe]) -> Spot { 3 * probes.size }
+  fn cut(edit self, _scene: Scene, _probes: [Probe]) -> Cut { @cut }
+  fn pick(edit self, _scene: Scene, _probes: [Probe], _cut: Cut, left: [Slice]) -> Slice { left[0] }
+  fn notice(edit self, _scene: Scene, event: Event) { @events.push(event) }
 }

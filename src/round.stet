@@ -1,0 +1,193 @@
+// One cake, from the first probe to the crown.
+import random { Rng }
+import ./belief { expected_points }
+import ./cake { Cake, Probe }
+import ./cutting { Plan }
+import ./guests { Seat, seat_count }
+import ./ring { Cut, Slice, Spot }
+import ./scene { Scene, slices_left }
+import ./tastes { crown_points }
+
+pub type Event =
+  | felt(List<Probe>)  // The player has probed. These are all of their probes so far.
+  | cut(Cut)
+  | picked(seat: Seat, cut: Cut, slice: Slice)
+
+// Whoever is in the player's seat. Like a computer guest, they get the scene and their own probes.
+pub trait Player {
+  type Failure
+  probe(edit self, scene: Scene, probes: [Probe]) -> Spot fails Self.Failure
+  cut(edit self, scene: Scene, probes: [Probe]) -> Cut fails Self.Failure
+
+  pick(edit self, scene: Scene, probes: [Probe], cut: Cut, left: [Slice]) -> Slice
+    fails Self.Failure
+    require not left.is_empty()
+    claim if succeeds { left.has(result) }
+
+  notice(edit self, scene: Scene, event: Event)
+}
+
+// A cake that has been shared out.
+pub type Round {
+  pub readonly scene: Scene,
+  pub readonly cake: Cake,
+  pub readonly probes: [List<Probe>; seat_count],
+  pub readonly plan: Plan?,  // This is none if the player cut.
+  pub readonly cut: Cut,
+  pub readonly picks: [Slice; seat_count],  // These are in the order of choosing.
+}
+  // No two guests got the same slice.
+  claim @picks[0] != @picks[1] and @picks[0] != @picks[2] and @picks[1] != @picks[2]
+  // Every knife felt the bean where it is now.
+  claim every seat in 0..seat_count { cake.allows(@probes[seat], @cake.bean) }
+  // No computer guest passed over a slice that they valued more.
+  claim every turn in 0..seat_count {
+    every later in turn..seat_count {
+      is_content(
+        @scene,
+        @scene.order()[turn],
+        @probes[@scene.order()[turn]],
+        @cut,
+        @picks[turn],
+        @picks[later],
+      )
+    }
+  }
+
+spec fn is_content(
+  scene: Scene,
+  seat: Seat,
+  probes: [Probe],
+  cut: Cut,
+  got: Slice,
+  other: Slice,
+) -> Bool {
+  (belief, appetite) = (scene.belief(seat, probes, cut), scene.appetite(seat))
+  seat == guests.player
+    or expected_points(belief, appetite, cut, other) <= expected_points(belief, appetite, cut, got)
+}
+
+pub fn play<P: Player>(scene: Scene, baked: Cake, edit player: P, edit rng: Rng) -> Round {
+  require scene.toppings == baked.toppings
+
+  // The cake that's served is the one that was baked.
+  claim if succeeds { result.cake == baked and result.scene == scene }
+
+  probes = [
+    probe_cake(scene, 0, baked, edit player, edit rng),
+    probe_cake(scene, 1, baked, edit player, edit rng),
+    probe_cake(scene, 2, baked, edit player, edit rng),
+  ]
+
+  (plan, cut) = cut_cake(scene, probes[scene.cutter], edit player, edit rng)
+  player.notice(scene, :cut(cut))
+
+  order = scene.order()
+  first = take_slice(scene, order[0], probes[order[0]], cut, [], edit player)
+  second = take_slice(scene, order[1], probes[order[1]], cut, [first], edit player)
+  third = take_slice(scene, order[2], probes[order[2]], cut, [first, second], edit player)
+  Round { scene, cake: baked, probes, plan, cut, picks: [first, second, third] }
+}
+
+// A guest probes until their turn is up, or they know where the bean is.
+fn probe_cake<P: Player>(
+  scene: Scene,
+  seat: Seat,
+  baked: Cake,
+  edit player: P,
+  edit rng: Rng,
+) -> List<Probe> {
+  claim if succeeds { cake.allows(result, baked.bean) }
+
+  var probes = List<Probe>()
+  while probes.size < scene.probes_allowed(seat) and cake.located(probes) is none {
+    if seat == guests.player {
+      probes.push(baked.probe(player.probe(scene, probes)))
+      player.notice(scene, :felt(copy probes))
+    } else {
+      probes.push(baked.probe(cake.next_probe(probes, edit rng)))
+    }
+  }
+
+  probes
+}
+
+fn cut_cake<P: Player>(
+  scene: Scene,
+  probes: [Probe],
+  edit player: P,
+  edit rng: Rng,
+) -> (Plan?, Cut) {
+  cutter = scene.guests.character(scene.cutter) else return (none, player.cut(scene, probes))
+  (plan, cut) = cutting.choose_cut(scene, cutter, probes, edit rng)
+  (plan, cut)
+}
+
+fn take_slice<P: Player>(
+  scene: Scene,
+  seat: Seat,
+  probes: [Probe],
+  cut: Cut,
+  taken: [Slice],
+  edit player: P,
+) -> Slice {
+  require taken.size < seat_count
+  claim if succeeds { not taken.has(result) }
+  claim if succeeds {
+    every other: Slice {
+      taken.has(other) or is_content(scene, seat, probes, cut, result, other)
+    }
+  }
+
+  left = slices_left(taken)
+  slice = if seat == guests.player and left.size > 1 {
+    player.pick(scene, probes, cut, left)
+  } else {
+    scene.pick(seat, probes, cut, left)
+  }
+
+  player.notice(scene, :picked(seat, cut, slice))
+  slice
+}
+
+fn Round.turn_of(self, seat: Seat) -> Int {
+  claim @scene.order()[result] == seat
+
+  (seat - @scene.cutter - 1).floor_mod(seat_count)
+}
+
+pub fn Round.slice_of(self, seat: Seat) -> Slice {
+  // The cutter gets the slice that was chosen last.
+  claim (seat == @scene.cutter) == (result == @picks[seat_count - 1])
+
+  @picks[@turn_of(seat)]
+}
+
+// The slices that the guest had to choose from.
+pub fn Round.offered(self, seat: Seat) -> List<Slice> { slices_left(@picks[..@turn_of(seat)]) }
+
+pub fn Round.bean_slice(self) -> Slice { @cut.slice_at(@cake.bean) }
+
+pub fn Round.crowned(self) -> Seat {
+  // One guest's slice holds the bean, and nobody else's does.
+  claim every seat: Seat {
+    ring.covers(@cut, @slice_of(seat), @cake.bean) == (seat == result)
+  }
+
+  turn = @picks.find(@bean_slice()) else panic("every slice is taken")
+  @scene.order()[turn]
+}
+
+pub fn Round.topping_points(self, seat: Seat) -> Int {
+  @scene.topping_points(seat, @cut, @slice_of(seat))
+}
+
+pub fn Round.points(self, seat: Seat) -> Int {
+  @topping_points(seat) + if seat == @crowned() { crown_points } else { 0 }
+}
+
+// Each cake's crown is paid for once.
+pub proof fn one_crown(round: Round) {
+  claim round.points(0) + round.points(1) + round.points(2)
+    == round.topping_points(0) + round.topping_points(1) + round.topping_points(2) + crown_points
+}

@@ -1,0 +1,54 @@
+import ./fixtures { Stubborn, scene_with, toppings }
+
+fn played(cutter: Seat, bean: Spot, seed: Int, edit player: Stubborn) -> Round {
+  var rng = random.new(seed)
+  play(scene_with(cutter), Cake(toppings, bean), edit player, edit rng)
+}
+
+test "the player is told their own probes, the cut and the picks, and nothing else" (seed: Int) {
+  var player = Stubborn {}
+  round = played(1, 10, seed, edit player)
+  (first, second) = (Probe { spot: 0, felt: :crumbs }, Probe { spot: 3, felt: :crumbs })
+  expect player.events == [
+    :felt([first]),
+    :felt([first, second]),
+    :cut(round.cut),
+    :picked(2, round.cut, round.slice_of(2)),
+    :picked(0, round.cut, round.slice_of(0)),
+    :picked(1, round.cut, round.slice_of(1)),
+  ]
+}
+
+test "the cutter gets four probes, and stops on finding the bean" {
+  var player = Stubborn {}
+  expect played(0, 13, 1, edit player).probes[0].size == 4
+  expect played(0, 3, 1, edit player).probes[0].size == 2
+}
+
+// Works out a slice's value in floats, one spot at a time.
+fn plain_value(round: Round, seat: Seat, slice: Slice) -> F64 {
+  weights = round.scene.belief(seat, round.probes[seat], round.cut).weights
+  total = weights.sum(weight => F64(weight))
+  var value = 0.0
+  for step in 0..round.cut.width(slice) {
+    spot = (round.cut.start(slice) + step) % 18
+    value += F64(round.scene.guests.tastes[seat].liking(round.cake.toppings[spot]))
+    value += 20.0 * F64(weights[spot]) / total
+  }
+
+  value
+}
+
+test "any cake is shared out by the rules" (cutter: Seat, bean: Spot, cut: Cut, seed: Int) {
+  var player = Stubborn { cut }
+  round = played(cutter, bean, seed, edit player)
+  expect round.offered(cutter) == [round.slice_of(cutter)]
+  expect round.slice_of(round.crowned()) == round.cut.slice_at(bean)
+  expect (round.plan is none) == (cutter == guests.player)
+  for seat in guests.seats {
+    expect 1 <= round.probes[seat].size <= if seat == cutter { 4 } else { 2 }
+    if seat == guests.player { continue }
+    got = plain_value(round, seat, round.slice_of(seat))
+    expect round.offered(seat).all(slice => plain_value(round, seat, slice) <= got + 1e-9)
+  }
+}
