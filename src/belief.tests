@@ -14,7 +14,7 @@ test "a guest who has found the bean gives up toppings for it" {
   expect favorite_after([Probe { spot: 2, felt: :bean }]) == :a
 }
 
-test "half a chance of the crown isn't worth 18 points of toppings" {
+test "a bump on a cut line splits the chance, and toppings decide" {
   probes = [Probe { spot: 0, felt: :bump }]
   expect Slice.all.map(slice => Belief.blank().given(probes).percent(thirds, slice)) == [50, 0, 50]
   expect favorite_after(probes) == :c

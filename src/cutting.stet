@@ -31,16 +31,17 @@ pub fn choose_cut(scene: Scene, cutter: Character, probes: [Probe], edit rng: Rn
   (plan, cut)
 }
 
+// A cutter who has felt only crumbs has no secret to protect, and cuts honestly.
 fn think_of_plan(cutter: Character, probes: [Probe], edit rng: Rng) -> Plan {
+  if probes.all(probe => probe.felt == :crumbs) { return :honest }
+
   roll = rng.below(100)
   if roll < cutter.decoys {
     empty_spots = ring.all_spots.filter(spot => not cake.allows(probes, spot))
-    if rng.choice(empty_spots) is some(spot) { return :decoy(spot) }
-  } else if roll < cutter.decoys + cutter.poker_faces {
-    if probes.any(probe => probe.felt != :crumbs) { return :poker_face }
+    return :decoy(rng.choice(empty_spots) else panic("any probe rules out some spot"))
   }
 
-  :honest
+  if roll < cutter.decoys + cutter.poker_faces { :poker_face } else { :honest }
 }
 
 fn story(plan: Plan, known: Belief) -> Belief {

@@ -9,13 +9,20 @@ pub type Seat = Int where 0 <= it < seat_count
 pub const seats: [Seat; seat_count] = [0, 1, 2]
 pub const player: Seat = 0
 
-// A computer guest. `trust` is what they give a cutter at first. As the cutter, they think of
-// cutting a decoy, or of keeping a poker face, that percent of the time.
-pub table Character | title: Str | trust: Trust | decoys: Int | poker_faces: Int | manner: Str {
-  odile             | "Odile"    | 90           | 15          | 15               | "believes everyone, and can hardly keep a secret"
-  felix             | "Felix"    | 75           | 65          | 15               | "would rather fool you than win"
-  marta             | "Marta"    | 60           | 20          | 60               | "gives little away, and believes less"
-  anton             | "Anton"    | 80           | 35          | 30               | "has played for sixty winters, and knows every trick"
+// A computer guest. `trust` is what they give a cutter at first. When they cut, and have felt the
+// bean, they think of a decoy or of a poker face that percent of the time.
+pub table Character | title: Str | trust: Trust | decoys: Int | poker_faces: Int {
+  odile             | "Odile"    | 90           | 5           | 15
+  felix             | "Felix"    | 75           | 60          | 10
+  marta             | "Marta"    | 55           | 10          | 55
+  anton             | "Anton"    | 80           | 25          | 25
+}
+
+pub table manner(character: Character) -> Str {
+  :odile => "believes everyone, and can hardly keep a secret"
+  :felix => "would rather fool you than win"
+  :marta => "gives little away, and believes less"
+  :anton => "has played for sixty winters, and knows every trick"
 }
 
 // How far computer guests suppose that the player trusts a cutter at first.

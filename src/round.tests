@@ -33,7 +33,7 @@ fn plain_value(round: Round, seat: Seat, slice: Slice) -> F64 {
   for step in 0..round.cut.width(slice) {
     spot = (round.cut.start(slice) + step) % 18
     value += F64(round.scene.guests.tastes[seat].liking(round.cake.toppings[spot]))
-    value += 20.0 * F64(weights[spot]) / total
+    value += 30.0 * F64(weights[spot]) / total
   }
 
   value

@@ -4,7 +4,8 @@ import random { Rng }
 import ./cake { Topping, Toppings }
 import ./ring { spot_count }
 
-pub const crown_points = 20
+// The crown has to outweigh a slice of toppings by enough that a suspicious sliver is worth a risk.
+pub const crown_points = 30
 
 pub type Liking = u16 where it <= 3
 

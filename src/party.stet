@@ -1,0 +1,57 @@
+// A run of cakes at one table, with the scores and the trust that carry over between them.
+import arrays
+import random
+import ./cake
+import ./guests { Guests, Seat, seat_count, seats }
+import ./reading { Trust }
+import ./round { Player, Round }
+import ./scene { Scene }
+
+pub type Party {
+  pub readonly guests: Guests,
+  pub readonly rounds: List<Round> = [],
+  pub readonly seed: Int,
+}
+
+pub fn Party.new(seed: Int) -> Party {
+  var rng = random.stream(seed, 0)
+  Party { guests: Guests.invite(edit rng), seed }
+}
+
+// The knife goes round the table. The player gets it last, having seen two cuts.
+pub fn Party.next_cutter(self) -> Seat { (@rounds.size + 1) % seat_count }
+
+// Everyone has seen where each earlier bean turned up, so this is no secret.
+pub fn Party.trust(self, reader: Seat, cutter: Seat) -> Trust {
+  var trust = @guests.first_trust(reader)
+  for past in @rounds {
+    if past.scene.cutter != cutter { continue }
+    trust = reading.trust_after(trust, past.scene.appetite(cutter), past.cut, past.cake.bean)
+  }
+
+  trust
+}
+
+// Bakes and shares out one more cake. If the player leaves partway, it doesn't count.
+pub fn Party.serve<P: Player>(edit self, edit player: P) -> Round {
+  claim if succeeds { @rounds == old @rounds + [result] } else { @rounds == old @rounds }
+
+  // Each cake has its own stream, so a seed bakes the same cakes however they're played.
+  var rng = random.stream(@seed, @rounds.size + 1)
+  baked = cake.bake(edit rng)
+  cutter = @next_cutter()
+  trust = arrays.map(seats, reader => @trust(reader, cutter))
+  scene = Scene { guests: @guests, toppings: baked.toppings, cutter, trust }
+  served = round.play(scene, baked, edit player, edit rng)
+  @rounds.push(served)
+  served
+}
+
+pub fn Party.score(self, seat: Seat) -> Int { @rounds.sum(past => past.points(seat)) }
+
+pub fn Party.crowns(self, seat: Seat) -> Int { @rounds.count(past => past.crowned() == seat) }
+
+// Guests who tie for the best score share the win.
+pub fn Party.winners(self) -> List<Seat> {
+  seats.filter(seat => seats.all(other => @score(other) <= @score(seat)))
+}
