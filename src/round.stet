@@ -8,10 +8,8 @@ import ./ring { Cut, Slice, Spot }
 import ./scene { Scene, slices_left }
 import ./tastes { crown_points }
 
-pub type Event =
-  | felt(List<Probe>)  // The player has probed. These are all of their probes so far.
-  | cut(Cut)
-  | picked(seat: Seat, cut: Cut, slice: Slice)
+// What the player is told. The probes are always the player's own, and all of them so far.
+pub type Event = felt(List<Probe>) | cut(List<Probe>, Cut) | picked(Seat, Slice)
 
 // Whoever is in the player's seat. Like a computer guest, they get the scene and their own probes.
 pub trait Player {
@@ -80,7 +78,7 @@ pub fn play<P: Player>(scene: Scene, baked: Cake, edit player: P, edit rng: Rng)
   ]
 
   (plan, cut) = cut_cake(scene, probes[scene.cutter], edit player, edit rng)
-  player.notice(scene, :cut(cut))
+  player.notice(scene, :cut(probes[guests.player], cut))
 
   order = scene.order()
   first = take_slice(scene, order[0], probes[order[0]], cut, [], edit player)
@@ -146,7 +144,7 @@ fn take_slice<P: Player>(
     scene.pick(seat, probes, cut, left)
   }
 
-  player.notice(scene, :picked(seat, cut, slice))
+  player.notice(scene, :picked(seat, slice))
   slice
 }
 

@@ -12,10 +12,10 @@ test "the player is told their own probes, the cut and the picks, and nothing el
   expect player.events == [
     :felt([first]),
     :felt([first, second]),
-    :cut(round.cut),
-    :picked(2, round.cut, round.slice_of(2)),
-    :picked(0, round.cut, round.slice_of(0)),
-    :picked(1, round.cut, round.slice_of(1)),
+    :cut([first, second], round.cut),
+    :picked(2, round.slice_of(2)),
+    :picked(0, round.slice_of(0)),
+    :picked(1, round.slice_of(1)),
   ]
 }
 

@@ -17,9 +17,12 @@ pub fn Scene.order(self) -> [Seat; seat_count] {
   [(@cutter + 1) % seat_count, (@cutter + 2) % seat_count, @cutter]
 }
 
-// The cutter has the knife for longer.
+// The cutter has the knife for longer, so a cut usually has something to give away.
+pub const cutter_probes = 4
+pub const chooser_probes = 2
+
 pub fn Scene.probes_allowed(self, seat: Seat) -> Int {
-  if seat == @cutter { 4 } else { 2 }
+  if seat == @cutter { cutter_probes } else { chooser_probes }
 }
 
 pub fn Scene.appetite(self, seat: Seat) -> Appetite { @guests.tastes[seat].appetite(@toppings) }

@@ -1,0 +1,39 @@
+// Reads what the player types.
+import ./ring { Cut, Slice, Spot }
+
+// The words of a line, in lower case. Commas count as spaces.
+pub fn words(line: [u8]) -> List<Text> {
+  line.utf8_lossy().lower_ascii().replace(",", " ").words().map(word => "{word}")
+}
+
+fn numbered_spot(word: Str) -> Spot? {
+  number = try word.to_int()
+  if 1 <= number <= ring.spot_count { number - 1 } else { none }
+}
+
+pub fn spot(typed: [Text]) -> Spot? {
+  [word] = typed else return none
+  numbered_spot(word)
+}
+
+pub fn cut(typed: [Text]) -> Cut? {
+  var starts = List<Spot>()
+  for word in typed { starts.push(try numbered_spot(word)) }
+  Cut.starting_at(starts)
+}
+
+pub fn slice(typed: [Text]) -> Slice? {
+  [word] = typed else return none
+  Slice.from_name(word)
+}
+
+expect spot(words(" 18\r")) == 17
+
+expect spot(words(each("", "0", "19", "-9223372036854775808", "99999999999999999999", "1 2")))
+  is none
+
+expect cut(words("13, 1,7")) == Cut { a: 0, b: 6, c: 12 }
+expect cut(words(each("", "1 7", "1 7 7", "1 7 19", "1 7 13 15", "1 7 13 x"))) is none
+expect slice(words(each("b", " B "))) == :b
+expect slice(words(each("", "d", "a b", "2"))) is none
+expect words([0xff, ' ', 'Q']).size == 2

@@ -1,0 +1,95 @@
+// The player at the keyboard, who is asked a line and answers with one.
+import io
+import ./answers
+import ./board
+import ./cake { Probe }
+import ./guests
+import ./ring { Cut, Slice, Spot, spot_count }
+import ./round { Event, Player }
+import ./scene { Scene }
+import ./story
+
+// The player typed quit, or the input ended.
+pub data WentHome {}
+
+pub type Dialog { input: io.Reader }
+
+pub fn Dialog.new() -> Dialog { Dialog { input: io.stdin() } }
+
+// Returns the words of the first answer that isn't help or quit.
+fn Dialog.ask(edit self, question: Str) -> List<Text> {
+  loop {
+    Console.print("> {question}")
+    line = @input.read_line() else fail WentHome {}
+    typed = answers.words(line)
+    match typed {
+      ["quit" | "q"] => fail WentHome {}
+      ["help" | "h" | "?"] => Console.print("\n{story.help}\n")
+      else => return typed
+    }
+  }
+}
+
+pub Dialog is Player {
+  fn probe(edit self, scene: Scene, probes: [Probe]) -> Spot fails WentHome | io.Error {
+    if probes.is_empty() { Console.print(story.fresh_cake(scene)) }
+
+    allowed = scene.probes_allowed(guests.player)
+    loop {
+      typed = @ask("Probe {probes.size + 1} of {allowed}: which spot?")
+      match answers.spot(typed) {
+        none => Console.print("Type one number from 1 to {spot_count}.")
+        some(spot) if probes.any(probe => probe.spot == spot) =>
+          Console.print("You've tried there.")
+        some(spot) => return spot
+      }
+    }
+  }
+
+  // The player may try as many cuts as they like, and serves the last.
+  fn cut(edit self, scene: Scene, probes: [Probe]) -> Cut fails WentHome | io.Error {
+    var tried: Cut? = none
+    Console.print("\n{board.strip(scene, probes, none)}\n")
+    loop {
+      typed = @ask(
+        if tried is none {
+          "Where does each slice start? Type three spots, such as 1 7 13."
+        } else {
+          "Type serve, or try three other spots."
+        }
+      )
+
+      if typed is ["serve" | "s"] and tried is some(cut) { return cut }
+      if answers.cut(typed) is some(cut) {
+        tried = cut
+        Console.print(story.cut_cake(scene, probes, cut))
+      } else {
+        Console.print("A cut is three different numbers from 1 to {spot_count}.")
+      }
+    }
+  }
+
+  fn pick(edit self, _scene: Scene, _probes: [Probe], _cut: Cut, left: [Slice]) -> Slice
+      fails WentHome | io.Error {
+    loop {
+      typed = @ask("Which slice do you take: {board.letters(left, "or")}?")
+      match answers.slice(typed) {
+        none => Console.print("Type a slice's letter.")
+        some(slice) if left.has(slice) => return slice
+        some(slice) => Console.print("Slice {slice.letter} is already taken.")
+      }
+    }
+  }
+
+  fn notice(edit self, scene: Scene, event: Event) {
+    match event {
+      :felt(probes) => Console.print(story.felt(probes))
+      // The player has just seen their own cut.
+      :cut(probes, cut) => if scene.cutter != guests.player {
+        Console.print("\n{story.does(scene.guests, scene.cutter, "cut")} the cake.")
+        Console.print(story.cut_cake(scene, probes, cut))
+      }
+      :picked(seat, slice) => Console.print(story.picked(scene, seat, slice))
+    }
+  }
+}
