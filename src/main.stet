@@ -4,6 +4,7 @@ import io
 import ./dialog { Dialog, WentHome }
 import ./guests { seat_count }
 import ./party { Party }
+import ./recap
 import ./story
 
 type Cakes = Int
@@ -37,5 +38,6 @@ fn main() -> u8 {
     }
   }
 
+  if not party.rounds.is_empty() { Console.print(recap.recap(party, options.cakes)) }
   0
 }

@@ -72,6 +72,47 @@ test "quit and the end of the input both end the party" with scenarios {
   })
 }
 
+test "the party ends with what each cut gave away, and the scores" with scenarios {
+  with_game(() => {
+    text = transcript(first_cake + second_cake + third_cake)
+    expect text.contains(
+      "Cake 1: Felix's cut gave little away.\n  Felix had found the bean, and cut with a poker face."
+    )
+    expect text.contains(
+      "Cake 2: Anton's cut hinted at the bean.\n  Anton had felt only crumbs, at 4, 10, 13 and 16, and cut honestly."
+    )
+    expect text.ends_with("""
+      Cake 3: your cut pointed the wrong way.
+        You had found the bean. The cut talked Felix out of B and into A. Anton had
+        found the bean anyway. The crown went to Anton.
+
+        chance of the bean         A (1)    B (2-8) bean       C (9-18)
+        to an onlooker        6% ->  73%     39% ->  11%    56% ->  16%
+        to Felix              8% ->  78%     58% ->  14%    33% ->   8%
+        to Anton              0% ->   0%    100% -> 100%     0% ->   0%
+
+      === Scores after 3 cakes ===
+               crowns  toppings  score
+        You         2        33     93
+        Anton       1        29     59
+        Felix       0        27     27
+
+      You win the party!
+      For the same guests and cakes again, play with --seed 4.
+
+      """)
+  })
+}
+
+test "leaving early shows the cakes that were finished, and no winner" with scenarios {
+  with_game(() => {
+    text = transcript(first_cake + "5\nquit\n")
+    expect text.contains("=== Scores after 1 cake ===")
+    expect not text.contains("Cake 2:") and not text.contains("the party!")
+    expect not transcript("quit\n").contains("Scores")
+  })
+}
+
 test "each question is shown before the game waits for its answer" with scenarios {
   with_game(() => {
     game = start_command(short_party)
@@ -103,6 +144,7 @@ test "any party can be played to its end, on 80 columns" (seed: Int, noise: Text
     )
     expect result.exit_code == 0
     expect result.stdout.count("Everyone bites.") == 3
+    expect result.stdout.count("to an onlooker") == 3
     expect result.stdout.lines().all(line => line.size < 80)
   })
 }

@@ -24,3 +24,5 @@ expect_count 6 'Everyone bites.'
 { head -c 1000000 /dev/zero | tr '\0' '\377'; echo; answers 3000; } > in
 "$PROGRAM" --seed 1 --cakes 999 < in > out
 expect_count 999 'Everyone bites.'
+expect_count 999 'to an onlooker'
+expect_count 1 'Scores after 999 cakes'
