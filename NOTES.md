@@ -11,3 +11,19 @@
 4. A computer guest always picks the slice it values most, under its own beliefs and tastes.
 5. Everyone gets one slice, and the cutter chooses last.
 6. Nobody peeks: a guest acts only on their own probes and on what the whole table can see.
+
+## Other rules
+- The cake has 18 spots. The cutter probes up to four and the others up to two, and a guest stops once they know where the bean is.
+- A knife feels the bean at its own spot, and a bump if the bean is in the next one.
+- Each guest gives the four toppings 0, 1, 2 and 3 points a spot, in some order, for the whole party.
+- Two of four characters are invited. They differ in how much they trust a cut, and in how often they try a trick.
+- The knife goes round the table and reaches the player third. Choosing starts at the cutter's left.
+- `--cakes` has to be a multiple of three, since the cutter is at a disadvantage.
+- A slice draws belief by how far its toppings fall short of a third of the cake's, by the cutter's taste.
+- A slice with under half of that third is suspicious, and the game points it out. If the bean was in such a slice, trust in that cutter rises halfway to 90%. If it was elsewhere, trust halves.
+- A computer guest who values two slices equally takes the earlier letter.
+- A computer cutter who has felt only crumbs cuts honestly. So does one who expects to be left with their own decoy.
+- The recap judges a cut by how it would move an onlooker who has no probes, and trusts it 80%.
+- Guests who tie for the best score share the win.
+- Quitting, or the end of the input, shows the recap of the finished cakes, names no winner and exits with 0.
+- A seed fixes the guests and the cakes. With the same answers, it repeats the whole party.
