@@ -1,5 +1,4 @@
 // Where a guest thinks the bean is, and which slice that makes best.
-import arrays
 import ./cake { Probe }
 import ./ring { Cut, Slice, Spot, spot_count }
 import ./tastes { Appetite, crown_points }
@@ -17,7 +16,7 @@ pub fn Belief.given(self, probes: [Probe]) -> Belief {
   }
 
   Belief {
-    weights: arrays.filled_by(spot => if cake.allows(probes, spot) { @weights[spot] } else { 0 }),
+    weights: ring.per_spot(spot => if cake.allows(probes, spot) { @weights[spot] } else { 0 }),
   }
 }
 

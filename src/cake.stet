@@ -1,5 +1,4 @@
 // A cake, its toppings, and what a knife feels in it.
-import arrays
 import random { Rng }
 import ./ring { Spot, spot_count }
 
@@ -26,7 +25,7 @@ pub fn bake(edit rng: Rng) -> Cake {
   for patch, width in patch_widths { laid.grow_by(width, kinds[patch]) }
 
   turn = rng.below(spot_count)
-  toppings: Toppings = arrays.filled_by(spot => laid[(spot + turn) % spot_count])
+  toppings: Toppings = ring.per_spot(spot => laid[(spot + turn) % spot_count])
   Cake(toppings, rng.below(spot_count))
 }
 

@@ -2,7 +2,6 @@
 //
 // A cutter tells a story about where the bean is, and cuts three slices that would be about equally
 // good if the story were true. Of those cuts, they choose the one that should leave them the most.
-import arrays
 import random { Rng }
 import ./belief { Belief }
 import ./cake { Probe }
@@ -72,7 +71,9 @@ fn cut_for(scene: Scene, plan: Plan, probes: [Probe], edit rng: Rng) -> Cut {
 
 // The gap in worth between the best slice and the worst.
 fn unevenness(told: Belief, appetite: Appetite, cut: Cut) -> Int {
-  [a, b, c] = arrays.map(Slice.all, slice => told.worth(appetite, cut, slice))
+  a = told.worth(appetite, cut, :a)
+  b = told.worth(appetite, cut, :b)
+  c = told.worth(appetite, cut, :c)
   max(a, max(b, c)) - min(a, min(b, c))
 }
 

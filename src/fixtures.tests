@@ -1,5 +1,4 @@
 // A table, a cake and a player that other tests share.
-import arrays
 import ./cake { Probe, Toppings }
 import ./guests { Guests, Seat }
 import ./ring { Cut, Slice, Spot }
@@ -8,7 +7,7 @@ import ./scene { Scene }
 import ./tastes { Tastes }
 
 // Laid out as @@@%%***~~@@%%**~~.
-pub const toppings: Toppings = arrays.filled_by(spot => match spot {
+pub const toppings: Toppings = ring.per_spot(spot => match spot {
   0..=2 | 10..=11 => :cherry
   3..=4 | 12..=13 => :almond
   5..=7 | 14..=15 => :sugar
@@ -30,7 +29,7 @@ pub fn scene_with(cutter: Seat) -> Scene {
     guests: trio,
     toppings,
     cutter,
-    trust: arrays.map(guests.seats, seat => trio.first_trust(seat)),
+    trust: [trio.first_trust(0), trio.first_trust(1), trio.first_trust(2)],
   }
 }
 

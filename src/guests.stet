@@ -1,5 +1,4 @@
 // Who is at the table.
-import arrays
 import random { Rng }
 import ./reading { Trust }
 import ./tastes { Tastes }
@@ -34,7 +33,7 @@ pub fn Guests.invite(edit rng: Rng) -> Guests {
   invited = rng.sample(Character.all, 2)
   Guests {
     rivals: [invited[0], invited[1]],
-    tastes: arrays.filled_by(_ => Tastes.random(edit rng)),
+    tastes: [Tastes.random(edit rng), Tastes.random(edit rng), Tastes.random(edit rng)],
   }
 }
 

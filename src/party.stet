@@ -1,5 +1,4 @@
 // A run of cakes at one table, with the scores and the trust that carry over between them.
-import arrays
 import random
 import ./cake
 import ./guests { Guests, Seat, seat_count, seats }
@@ -40,7 +39,7 @@ pub fn Party.serve<P: Player>(edit self, edit player: P) -> Round {
   var rng = random.stream(@seed, @rounds.size + 1)
   baked = cake.bake(edit rng)
   cutter = @next_cutter()
-  trust = arrays.map(seats, reader => @trust(reader, cutter))
+  trust = [@trust(0, cutter), @trust(1, cutter), @trust(2, cutter)]
   scene = Scene { guests: @guests, toppings: baked.toppings, cutter, trust }
   served = round.play(scene, baked, edit player, edit rng)
   @rounds.push(served)

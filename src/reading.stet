@@ -3,7 +3,6 @@
 // The cutter chooses last, so they have to be content with any slice. If one slice has few of the
 // toppings that they like, they presumably expect the bean to make up for it. Or they want you to
 // think so.
-import arrays
 import ./belief { Belief }
 import ./ring { Cut, Slice, Spot, spot_count }
 import ./tastes { Appetite }
@@ -46,7 +45,7 @@ pub fn read_cut(cutter: Appetite, cut: Cut, trust: Trust) -> Belief {
 
   spread = (certainty - weight_drawn(a + b + c, scale, trust)) / spot_count
   Belief {
-    weights: arrays.filled_by(spot => {
+    weights: ring.per_spot(spot => {
       slice = cut.slice_at(spot)
       u16(spread + weight_drawn(shortfall(cutter, cut, slice), scale, trust) / cut.width(slice))
     }),

@@ -27,7 +27,7 @@ test "two slivers share the suspicion" {
 }
 
 test "a wide slice is suspicious if the cutter dislikes its toppings" {
-  picky: Appetite = arrays.filled_by(spot => if spot < 6 { 0 } else { 2 })
+  picky: Appetite = ring.per_spot(spot => if spot < 6 { 0 } else { 2 })
   expect suspicious_slices(picky, thirds) == [:a]
   expect chances(read_cut(picky, thirds, 90), thirds) == [93, 3, 3]
 }

@@ -7,6 +7,12 @@ pub type Spot = Int where 0 <= it < spot_count
 
 pub const all_spots: List<Spot> = List.filled_by(spot_count, index => Spot(index))
 
+pub fn per_spot<T: Plain>(value_at: fn(Spot) -> T) -> [T; spot_count] {
+  var values = [value_at(0); spot_count]
+  for spot in 1..spot_count { values[spot] = value_at(spot) }
+  values
+}
+
 pub fn clockwise(spot: Spot, steps: Int) -> Spot { (spot + steps).floor_mod(spot_count) }
 
 pub table Slice | letter: Str {

@@ -34,8 +34,8 @@ const title = """
 pub const help = """
   The cake is a ring of {ring.spot_count} spots, and one of them hides a bean.
 
-  PROBE  Everyone tries {chooser_probes} spots in private, and the cutter tries {cutter_probes}. A knife feels
-         the bean, a bump if the bean is in the next spot, or only crumbs.
+  PROBE  Everyone tries {chooser_probes} spots in private, and the cutter tries {cutter_probes}.
+         A knife feels the bean, a bump if it's in the next spot, or crumbs.
   CUT    The cutter makes three slices, and chooses last.
   PICK   You score your slice's toppings by your own taste, and {crown_points} more for
          the crown if it holds the bean.
@@ -118,9 +118,10 @@ pub fn crowning(party: Party, served: Round) -> Text {
     ])
   }
 
+  (spot, slice) = (number(served.cake.bean), served.bean_slice().letter)
   """
 
-    Everyone bites. The bean is at {number(served.cake.bean)}, in slice {served.bean_slice().letter}.
+    Everyone bites. The bean is at {spot}, in slice {slice}.
     \\^^^/  {does(party.guests, served.crowned(), "wear")} the crown!
 
     {board.indented_table(rows, [:left, :left, :right, :right, :right])}

@@ -1,5 +1,4 @@
 // What a slice scores: points for its toppings, which differ by guest, and points for the crown.
-import arrays
 import random { Rng }
 import ./cake { Topping, Toppings }
 import ./ring { spot_count }
@@ -34,5 +33,5 @@ pub type Appetite = [u16; spot_count]
 pub fn Tastes.appetite(self, toppings: Toppings) -> Appetite {
   claim every spot in 0..spot_count { result[spot] == @liking(toppings[spot]) }
 
-  arrays.map(toppings, topping => u16(@liking(topping)))
+  ring.per_spot(spot => u16(@liking(toppings[spot])))
 }
