@@ -1,10 +1,12 @@
 // Who Gets the Bean: a cut-and-choose game over a cake with a hidden bean.
 import cli
 import io
+import ./cake { Probe }
 import ./dialog { Dialog, WentHome }
 import ./guests { seat_count }
 import ./party { Party }
 import ./recap
+import ./round
 import ./story
 
 type Cakes = Int
@@ -17,6 +19,22 @@ data Options {
 }
 
 Options is cli.Cli
+
+// The player can't peek either. All the probes that reach them are at spots that they asked for.
+claim before Dialog.probe(_, _, probes) inside round.play { asked_for(probes) }
+claim before Dialog.cut(_, _, probes) inside round.play { asked_for(probes) }
+claim before Dialog.pick(_, _, probes, _, _) inside round.play { asked_for(probes) }
+
+claim before Dialog.notice(_, _, event) inside round.play {
+  match event {
+    :felt(probes) | :cut(probes, _) => asked_for(probes)
+    :picked(_, _) => true
+  }
+}
+
+spec fn asked_for(probes: [Probe]) -> Bool {
+  every probe in probes { Dialog.probe returned probe.spot }
+}
 
 fn play(edit party: Party, cakes: Cakes) {
   var dialog = Dialog()

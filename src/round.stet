@@ -65,11 +65,45 @@ spec fn is_content(
     or expected_points(belief, appetite, cut, other) <= expected_points(belief, appetite, cut, got)
 }
 
+// Whether these are the probes that this guest made, in their turn with the knife.
+spec fn is_own(guest: Seat, probes: [Probe]) -> Bool {
+  any probe_cake(_, seat, _, _, _) returned felt { seat == guest and felt == probes }
+}
+
 pub fn play<P: Player>(scene: Scene, baked: Cake, edit player: P, edit rng: Rng) -> Round {
   require scene.toppings == baked.toppings
 
   // The cake that's served is the one that was baked.
   claim if succeeds { result.cake == baked and result.scene == scene }
+
+  // Each guest has one turn with the knife, and the round records what they felt.
+  claim probe_cake.calls.size <= seat_count
+  claim before probe_cake(seen, _, probed, _, _) { seen == scene and probed == baked }
+  claim if succeeds {
+    every seat: Seat { is_own(seat, result.probes[seat]) }
+  }
+
+  // Nobody peeks: whoever cuts or picks is handed this scene, and what their own knife felt.
+  claim before cutting.choose_cut(seen, cutter, probes, _) {
+    seen == scene
+      and scene.guests.character(scene.cutter) == cutter
+      and is_own(scene.cutter, probes)
+  }
+
+  claim before take_slice(seen, seat, probes, _, _, _) { seen == scene and is_own(seat, probes) }
+
+  // Nor does this function, which knows where the bean is, redo or overrule what they decide.
+  claim cutting.choose_cut.calls.size <= 1 and take_slice.calls.size <= seat_count
+  claim if succeeds and scene.cutter != guests.player {
+    any cutting.choose_cut returned made { result.plan == made.0 and result.cut == made.1 }
+  }
+
+  claim if succeeds {
+    every turn in 0..seat_count {
+      slice = result.picks[turn]
+      take_slice(seat: scene.order()[turn]) returned slice
+    }
+  }
 
   probes = [
     probe_cake(scene, 0, baked, edit player, edit rng),
@@ -87,6 +121,11 @@ pub fn play<P: Player>(scene: Scene, baked: Cake, edit player: P, edit rng: Rng)
   Round { scene, cake: baked, probes, plan, cut, picks: [first, second, third] }
 }
 
+// Whether these are just the probes that the knife has made so far, in order.
+spec fn are_all_felt(probes: [Probe]) -> Bool {
+  probes.map(probe => some(probe)) == Cake.probe.calls.map(call => call.result)
+}
+
 // A guest probes until their turn is up, or they know where the bean is.
 fn probe_cake<P: Player>(
   scene: Scene,
@@ -96,6 +135,16 @@ fn probe_cake<P: Player>(
   edit rng: Rng,
 ) -> List<Probe> {
   claim if succeeds { cake.allows(result, baked.bean) }
+  claim if succeeds {
+    are_all_felt(result) and result.size <= scene.probes_allowed(seat)
+  }
+
+  // A computer guest chooses each spot once, from what they've felt, and the knife goes there.
+  claim before cake.next_probe(known, _) {
+    are_all_felt(known) and cake.next_probe.calls.size == known.size
+  }
+
+  claim before Cake.probe(_, spot) { seat == guests.player or last cake.next_probe returned spot }
 
   var probes = List<Probe>()
   while probes.size < scene.probes_allowed(seat) and cake.located(probes) is none {
@@ -135,6 +184,11 @@ fn take_slice<P: Player>(
     every other: Slice {
       taken.has(other) or is_content(scene, seat, probes, cut, result, other)
     }
+  }
+
+  // Not even a tie is settled by anything that the guest wasn't handed.
+  claim if succeeds and seat != guests.player {
+    result == scene.pick(seat, probes, cut, slices_left(taken))
   }
 
   left = slices_left(taken)

@@ -19,6 +19,43 @@ test "the player is told their own probes, the cut and the picks, and nothing el
   ]
 }
 
+test "what the player feels makes no difference to the computer guests" (seed: Int, bean: Spot) {
+  cutter: Seat = each(guests.seats)
+  var lucky = Stubborn { spots: [bean; 4] }
+  var unlucky = Stubborn { spots: [ring.clockwise(bean, 9); 4] }
+  (found, missed) =
+    (played(cutter, bean, seed, edit lucky), played(cutter, bean, seed, edit unlucky))
+  expect found.probes[1..] == missed.probes[1..]
+  expect (found.plan, found.cut, found.picks) == (missed.plan, missed.cut, missed.picks)
+}
+
+// The rounds differ in where the bean is. The guest has to act alike for as long as they feel
+// alike.
+fn expect_no_peeking(seat: Seat, one: Round, other: Round) {
+  for index, probe in one.probes[seat] {
+    expect other.probes[seat][index].spot == probe.spot
+    if other.probes[seat][index].felt != probe.felt { return }
+  }
+
+  if seat == one.scene.cutter { expect (one.plan, one.cut) == (other.plan, other.cut) }
+  if one.cut == other.cut and one.offered(seat) == other.offered(seat) {
+    expect one.slice_of(seat) == other.slice_of(seat)
+  }
+}
+
+test "a computer guest acts the same wherever the bean is, until their own knife can tell" {
+  var player = Stubborn {}
+  (cutter, seed) = (each(guests.seats), each(0..4))
+  (seat, rival) = each((1, 2), (2, 1))
+  rounds = ring.all_spots.map(bean => played(cutter, bean, seed, edit player))
+  for one in rounds {
+    // The two share a random generator, so they get the same rolls only if the rival used as many.
+    for other in rounds.filter(other => other.probes[rival].size == one.probes[rival].size) {
+      expect_no_peeking(seat, one, other)
+    }
+  }
+}
+
 test "the cutter gets four probes, and stops on finding the bean" {
   var player = Stubborn {}
   expect played(0, 13, 1, edit player).probes[0].size == 4
