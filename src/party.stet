@@ -20,10 +20,31 @@ pub fn Party.new(seed: Int) -> Party {
 // The knife goes round the table. The player gets it last, having seen two cuts.
 pub fn Party.next_cutter(self) -> Seat { (@rounds.size + 1) % seat_count }
 
+// What a reader's first trust in a cutter has come to after these rounds. It has moved once for
+// each of that cutter's own cuts, in order, judged by that cutter's taste.
+spec fn earned_trust(first: Trust, cutter: Seat, rounds: [Round]) -> Trust {
+  last = rounds.last() else return first
+  before = earned_trust(first, cutter, rounds[..rounds.size - 1])
+  if last.scene.cutter != cutter { return before }
+  reading.trust_after(before, last.scene.appetite(cutter), last.cut, last.cake.bean)
+}
+
+spec fn was_trick_by(cutter: Seat, past: Round) -> Bool {
+  past.scene.cutter == cutter
+    and reading.is_trick(past.scene.appetite(cutter), past.cut, past.cake.bean)
+}
+
 // Everyone has seen where each earlier bean turned up, so this is no secret.
 pub fn Party.trust(self, reader: Seat, cutter: Seat) -> Trust {
+  claim result == earned_trust(@guests.first_trust(reader), cutter, @rounds)
+
+  // Nobody loses trust without having played a trick of their own.
+  claim result >= @guests.first_trust(reader) or any past in @rounds { was_trick_by(cutter, past) }
+
   var trust = @guests.first_trust(reader)
-  for past in @rounds {
+  for index, past in @rounds {
+    invariant trust == earned_trust(@guests.first_trust(reader), cutter, @rounds[..index])
+
     if past.scene.cutter != cutter { continue }
     trust = reading.trust_after(trust, past.scene.appetite(cutter), past.cut, past.cake.bean)
   }

@@ -37,6 +37,39 @@ test "guests stop trusting a player whose slivers are empty" {
   expect own_cuts.map(past => Int(past.scene.trust[1])) == [first, first / 2, first / 4]
 }
 
+// The rule for trust in NOTES.md, worked out one spot at a time.
+fn plain_trust_after(trust: Int, past: Round) -> Int {
+  tastes = past.scene.guests.tastes[past.scene.cutter]
+  var shares = [0, 0, 0]
+  for spot in ring.all_spots {
+    shares[Int(past.cut.slice_at(spot))] += tastes.liking(past.cake.toppings[spot])
+  }
+
+  is_poor = shares.map(share => F64(share) < F64(shares.sum()) / 6.0)
+  if is_poor[Int(past.bean_slice())] { return trust + (90 - trust).ceil_div(2) }
+  if is_poor.has(true) { trust / 2 } else { trust }
+}
+
+test "through a long party, each guest's trust in a cutter follows that cutter's cuts alone" {
+  var player = Stubborn {}, tricks = [0, 0, 0], honest_slivers = [0, 0, 0]
+  for seed in 0..8 {
+    party = party_of(seed, 30, edit player)
+    rivals = party.guests.rivals
+    var trust_in = [[80, Int(rivals[0].trust), Int(rivals[1].trust)]; seat_count]
+    for past in party.rounds {
+      cutter = past.scene.cutter
+      expect past.scene.trust.map(trust => Int(trust)) == trust_in[cutter]
+      for edit trust in trust_in[cutter] { trust = plain_trust_after(trust, past) }
+
+      if plain_trust_after(50, past) < 50 { tricks[cutter] += 1 }
+      if plain_trust_after(50, past) > 50 { honest_slivers[cutter] += 1 }
+    }
+  }
+
+  // Trust has gone both ways for every cutter, or these parties would show little.
+  expect not tricks.has(0) and not honest_slivers.has(0)
+}
+
 // Plays as a computer guest would, with or without reading the cuts.
 data Mimic { reads_cuts: Bool, rng: Rng = random.new(0) }
 

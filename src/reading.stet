@@ -22,8 +22,20 @@ fn shortfall(cutter: Appetite, cut: Cut, slice: Slice) -> Int {
   max(whole_cake(cutter) - 3 * cut.total(slice, cutter), 0)
 }
 
-// The slices that give the cutter less than half of an even share.
+// Whether the slice gives the cutter less than half of an even share, which is a sixth of the cake.
+pub spec fn is_suspicious(cutter: Appetite, cut: Cut, slice: Slice) -> Bool {
+  6 * cut.total(slice, cutter) < cutter.sum()
+}
+
+// Whether some slice looked suspicious, and the bean was in none that did.
+pub spec fn is_trick(cutter: Appetite, cut: Cut, bean: Spot) -> Bool {
+  (any slice: Slice { is_suspicious(cutter, cut, slice) })
+    and not is_suspicious(cutter, cut, cut.slice_at(bean))
+}
+
 pub fn suspicious_slices(cutter: Appetite, cut: Cut) -> List<Slice> {
+  claim every slice: Slice { result.has(slice) == is_suspicious(cutter, cut, slice) }
+
   Slice.all.filter(slice => 2 * shortfall(cutter, cut, slice) > whole_cake(cutter))
 }
 
@@ -55,6 +67,15 @@ pub fn read_cut(cutter: Appetite, cut: Cut, trust: Trust) -> Belief {
 // Once the bean is out, a suspicious cut has been shown to be honest or a trick. That takes trust
 // halfway to its limit or to nothing.
 pub fn trust_after(trust: Trust, cutter: Appetite, cut: Cut, bean: Spot) -> Trust {
+  claim result
+    == if is_trick(cutter, cut, bean) {
+      trust / 2
+    } else if is_suspicious(cutter, cut, cut.slice_at(bean)) {
+      max_trust - (max_trust - trust) / 2
+    } else {
+      trust
+    }
+
   suspects = suspicious_slices(cutter, cut)
   if suspects.is_empty() { return trust }
   if suspects.has(cut.slice_at(bean)) { (trust + max_trust).ceil_div(2) } else { trust / 2 }

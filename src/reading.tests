@@ -57,3 +57,14 @@ test "trust follows what a suspicious cut turned out to hold" {
   expect trust_after(60, plain, sliver, 5) == 30
   expect trust_after(60, plain, thirds, 5) == 60
 }
+
+test "trust stays in its range at either end" {
+  expect trust_after(each(89, 90), plain, sliver, 0) == 90
+  expect trust_after(each(0, 1), plain, sliver, 5) == 0
+  expect trust_after(0, plain, sliver, 0) == 45
+}
+
+test "a slice with exactly half of an even share isn't suspicious" {
+  expect suspicious_slices(plain, Cut { a: 0, b: 3, c: 9 }).is_empty()
+  expect suspicious_slices(plain, Cut { a: 0, b: 2, c: 9 }) == [:a]
+}
