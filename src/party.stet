@@ -1,6 +1,6 @@
 // A run of cakes at one table, with the scores and the trust that carry over between them.
-import random
-import ./cake
+import random { Rng }
+import ./cake { Cake }
 import ./guests { Guests, Seat, seat_count, seats }
 import ./reading { Trust }
 import ./round { Player, Round }
@@ -10,6 +10,25 @@ pub type Party {
   pub readonly guests: Guests,
   pub readonly rounds: List<Round> = [],
   pub readonly seed: Int,
+}
+  // Every bean, however long ago it was found, is where the seed baked it.
+  claim every index, past in @rounds { past.cake == bake_for(@seed, index).0 }
+  // Every cake was shared by these guests, each with their own trust in the one whose turn it was.
+  claim every index, past in @rounds { follows(past.scene, @guests, @rounds[..index]) }
+
+// Whether the scene is right for the cake that comes after the earlier ones.
+spec fn follows(scene: Scene, guests: Guests, earlier: [Round]) -> Bool {
+  scene.guests == guests and scene.cutter == (earlier.size + 1) % seat_count and every seat: Seat {
+    scene.trust[seat] == earned_trust(guests.first_trust(seat), scene.cutter, earlier)
+  }
+}
+
+// Each cake has its own stream, so a seed bakes the same cakes however they're played. This
+// returns the rest of that stream too, for the guests to roll.
+fn bake_for(seed: Int, index: Int) -> (Cake, Rng) {
+  var rng = random.stream(seed, index + 1)
+  baked = cake.bake(edit rng)
+  (baked, rng)
 }
 
 pub fn Party.new(seed: Int) -> Party {
@@ -55,10 +74,25 @@ pub fn Party.trust(self, reader: Seat, cutter: Seat) -> Trust {
 // Bakes and shares out one more cake. If the player leaves partway, it doesn't count.
 pub fn Party.serve<P: Player>(edit self, edit player: P) -> Round {
   claim if succeeds { @rounds == old @rounds + [result] } else { @rounds == old @rounds }
+  claim @guests == old @guests and @seed == old @seed
 
-  // Each cake has its own stream, so a seed bakes the same cakes however they're played.
-  var rng = random.stream(@seed, @rounds.size + 1)
-  baked = cake.bake(edit rng)
+  // One cake is baked and played, and that's the one that's served, with its bean where it was.
+  claim cake.bake.calls.size <= 1 and round.play.calls.size <= 1
+  claim if succeeds {
+    cake.bake returned result.cake and round.play returned result
+  }
+
+  // The scene that the guests act on has the right cutter, and each seat's own trust in them.
+  claim before round.play(scene, baked, _, _) {
+    scene.toppings == baked.toppings and follows(scene, old @guests, old @rounds)
+  }
+
+  // The guests' dice don't repeat the rolls that placed the bean.
+  claim before round.play(_, _, _, dice) {
+    identical(dice, bake_for(old @seed, (old @rounds).size).1)
+  }
+
+  var (baked, rng) = bake_for(@seed, @rounds.size)
   cutter = @next_cutter()
   trust = [@trust(0, cutter), @trust(1, cutter), @trust(2, cutter)]
   scene = Scene { guests: @guests, toppings: baked.toppings, cutter, trust }

@@ -96,6 +96,15 @@ test "a seed bakes the same cakes however they're played" {
     == party_of(7, 6, edit mimic).rounds.map(past => past.cake)
 }
 
+test "each cake of a party is freshly baked, and served as it was baked" (seed: Int) {
+  var player = Stubborn {}
+  party = party_of(seed, 9, edit player)
+  for index, past in party.rounds {
+    var rng = random.stream(seed, index + 1)
+    expect past.cake == cake.bake(edit rng)
+  }
+}
+
 // If this fails, the crown's points or the guests' habits have made the game's one idea useless.
 test "over many parties, reading the cuts scores more than ignoring them" {
   set_time_limit(120s)

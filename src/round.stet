@@ -36,6 +36,8 @@ pub type Round {
 }
   // No two guests got the same slice.
   claim @picks[0] != @picks[1] and @picks[0] != @picks[2] and @picks[1] != @picks[2]
+  // The toppings that the table saw are the cake's.
+  claim @scene.toppings == @cake.toppings
   // Every knife felt the bean where it is now.
   claim every seat in 0..seat_count { cake.allows(@probes[seat], @cake.bean) }
   // No computer guest passed over a slice that they valued more.
