@@ -42,19 +42,32 @@ pub fn feel(spot: Spot, bean: Spot) -> Feel {
 
 pub data Probe { spot: Spot, felt: Feel }
 
-pub fn Cake.probe(self, spot: Spot) -> Probe { Probe { spot, felt: feel(spot, @bean) } }
+pub fn Cake.probe(self, spot: Spot) -> Probe {
+  claim result.spot == spot and result.felt == feel(spot, @bean)
+
+  Probe { spot, felt: feel(spot, @bean) }
+}
 
 // Whether the bean could be at this spot, as far as these probes can tell.
 pub fn allows(probes: [Probe], bean: Spot) -> Bool {
+  claim result == every probe in probes { probe.felt == feel(probe.spot, bean) }
+
   probes.all(probe => probe.felt == feel(probe.spot, bean))
 }
 
 pub fn possible_spots(probes: [Probe]) -> List<Spot> {
+  claim every spot: Spot { result.has(spot) == allows(probes, spot) }
+
   ring.all_spots.filter(spot => allows(probes, spot))
 }
 
 // Returns the bean's spot if the probes leave only one.
 pub fn located(probes: [Probe]) -> Spot? {
+  // Nobody is told that they've found the bean while it could be somewhere else.
+  claim if result is some(found) {
+    every spot: Spot { allows(probes, spot) == (spot == found) }
+  }
+
   if possible_spots(probes) is [spot] { spot } else { none }
 }
 

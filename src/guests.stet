@@ -39,6 +39,8 @@ pub fn Guests.invite(edit rng: Rng) -> Guests {
 
 // Returns none for the player.
 pub fn Guests.character(self, seat: Seat) -> Character? {
+  claim [none, some(@rivals[0]), some(@rivals[1])][seat] == result
+
   if seat == player { none } else { @rivals[seat - 1] }
 }
 

@@ -42,6 +42,8 @@ pub fn all_cuts() -> List<Cut> {
 }
 
 pub fn Cut.start(self, slice: Slice) -> Spot {
+  claim result == [@a, @b, @c][Int(slice)]
+
   match slice {
     :a => @a
     :b => @b
@@ -51,6 +53,9 @@ pub fn Cut.start(self, slice: Slice) -> Spot {
 
 pub fn Cut.width(self, slice: Slice) -> Int {
   claim 1 <= result <= spot_count - 2
+
+  // A slice stops where the next one starts.
+  claim (@start(slice) + result) % spot_count == [@b, @c, @a][Int(slice)]
 
   match slice {
     :a => @b - @a

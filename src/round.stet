@@ -217,6 +217,11 @@ pub fn Round.slice_of(self, seat: Seat) -> Slice {
   @picks[@turn_of(seat)]
 }
 
+// Whichever seat cuts, no two guests end up with the same slice.
+pub proof fn one_slice_each(round: Round, seat: Seat, other: Seat) {
+  claim (round.slice_of(seat) == round.slice_of(other)) == (seat == other)
+}
+
 // The slices that the guest had to choose from.
 pub fn Round.offered(self, seat: Seat) -> List<Slice> { slices_left(@picks[..@turn_of(seat)]) }
 

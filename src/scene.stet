@@ -14,6 +14,9 @@ pub data Scene { guests: Guests, toppings: Toppings, cutter: Seat, trust: [Trust
 
 // The order of choosing, which goes round the table from the cutter's left.
 pub fn Scene.order(self) -> [Seat; seat_count] {
+  claim result[seat_count - 1] == @cutter
+  claim every turn in 1..seat_count { result[turn] == (result[turn - 1] + 1) % seat_count }
+
   [(@cutter + 1) % seat_count, (@cutter + 2) % seat_count, @cutter]
 }
 
@@ -25,7 +28,14 @@ pub fn Scene.probes_allowed(self, seat: Seat) -> Int {
   if seat == @cutter { cutter_probes } else { chooser_probes }
 }
 
-pub fn Scene.appetite(self, seat: Seat) -> Appetite { @guests.tastes[seat].appetite(@toppings) }
+pub fn Scene.appetite(self, seat: Seat) -> Appetite {
+  // A guest goes by their own tastes.
+  claim every spot in 0..ring.spot_count {
+    result[spot] == @guests.tastes[seat].liking(@toppings[spot])
+  }
+
+  @guests.tastes[seat].appetite(@toppings)
+}
 
 pub fn Scene.topping_points(self, seat: Seat, cut: Cut, slice: Slice) -> Int {
   cut.total(slice, @appetite(seat))
@@ -36,8 +46,31 @@ pub fn Scene.belief(self, seat: Seat, probes: [Probe], cut: Cut) -> Belief {
   // No cut, however misleading, rules out a spot that the guest's own knife allows.
   claim every spot in 0..ring.spot_count { (result.weights[spot] > 0) == cake.allows(probes, spot) }
 
+  // A chooser reads the cut by the cutter's taste, and with their own trust.
+  claim if seat != @cutter {
+    result == reading.read_cut(@appetite(@cutter), cut, @trust[seat]).given(probes)
+  }
+
   if seat == @cutter { return Belief.blank().given(probes) }
   reading.read_cut(@appetite(@cutter), cut, @trust[seat]).given(probes)
+}
+
+// Two tables may differ in what the others like, and in whom they trust. If this guest and the
+// cutter are the same at both, then so is the pick.
+pub proof fn others_dont_sway(
+  one: Scene,
+  other: Scene,
+  seat: Seat,
+  probes: [Probe],
+  cut: Cut,
+  left: [Slice],
+) {
+  require not left.is_empty()
+  require one.toppings == other.toppings and one.cutter == other.cutter
+  require one.guests.tastes[one.cutter] == other.guests.tastes[one.cutter]
+  require one.guests.tastes[seat] == other.guests.tastes[seat]
+    and one.trust[seat] == other.trust[seat]
+  claim one.pick(seat, probes, cut, left) == other.pick(seat, probes, cut, left)
 }
 
 pub fn Scene.pick(self, seat: Seat, probes: [Probe], cut: Cut, left: [Slice]) -> Slice {
@@ -50,5 +83,7 @@ pub fn Scene.naive_pick(self, seat: Seat, probes: [Probe], cut: Cut, left: [Slic
 }
 
 pub fn slices_left(taken: [Slice]) -> List<Slice> {
+  claim every slice: Slice { result.has(slice) != taken.has(slice) }
+
   Slice.all.filter(slice => not taken.has(slice))
 }
