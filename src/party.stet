@@ -103,9 +103,22 @@ pub fn Party.serve<P: Player>(edit self, edit player: P) -> Round {
 
 pub fn Party.score(self, seat: Seat) -> Int { @rounds.sum(past => past.points(seat)) }
 
+// Scores start at nothing, and a cake adds to each just what that guest got from it.
+pub proof fn scores_carry_over(before: Party, after: Party, served: Round, seat: Seat) {
+  claim if before.rounds.is_empty() { before.score(seat) == 0 }
+  claim if after.rounds == before.rounds + [served] {
+    after.score(seat) == before.score(seat) + served.points(seat)
+  }
+}
+
 pub fn Party.crowns(self, seat: Seat) -> Int { @rounds.count(past => past.crowned() == seat) }
 
 // Guests who tie for the best score share the win.
 pub fn Party.winners(self) -> List<Seat> {
+  claim not result.is_empty()
+  claim every seat: Seat {
+    result.has(seat) == (@score(seat) == max(@score(0), max(@score(1), @score(2))))
+  }
+
   seats.filter(seat => seats.all(other => @score(other) <= @score(seat)))
 }

@@ -27,6 +27,16 @@ test "a seed repeats a party" {
 
 test "before any cake, everyone ties" { expect Party(1).winners() == [0, 1, 2] }
 
+test "a score is the toppings and crowns of every cake so far" (seed: Int) {
+  var player = Stubborn {}
+  party = party_of(seed, 9, edit player)
+  for seat in seats {
+    toppings = party.rounds.sum(past => past.topping_points(seat))
+    crowns = party.rounds.count(past => past.slice_of(seat) == past.bean_slice())
+    expect (party.crowns(seat), party.score(seat)) == (crowns, toppings + 30 * crowns)
+  }
+}
+
 test "guests stop trusting a player whose slivers are empty" {
   var player = Stubborn {}
   party = party_of(1, 9, edit player)

@@ -238,10 +238,23 @@ pub fn Round.crowned(self) -> Seat {
 }
 
 pub fn Round.topping_points(self, seat: Seat) -> Int {
+  // A guest scores each spot of their own slice, by their own taste.
+  claim result == range_list(0, ring.spot_count).sum(spot => {
+    if ring.covers(@cut, @slice_of(seat), spot) {
+      Int(@scene.guests.tastes[seat].liking(@cake.toppings[spot]))
+    } else {
+      0
+    }
+  })
+
   @scene.topping_points(seat, @cut, @slice_of(seat))
 }
 
 pub fn Round.points(self, seat: Seat) -> Int {
+  // The crown's points go with the bean.
+  claim result - @topping_points(seat)
+    == if ring.covers(@cut, @slice_of(seat), @cake.bean) { crown_points } else { 0 }
+
   @topping_points(seat) + if seat == @crowned() { crown_points } else { 0 }
 }
 

@@ -89,3 +89,23 @@ test "any cake is shared out by the rules" (cutter: Seat, bean: Spot, cut: Cut, 
     expect round.offered(seat).all(slice => plain_value(round, seat, slice) <= got + 1e-9)
   }
 }
+
+test "a computer guest who has found the bean couldn't have scored more with another slice" {
+  var player = Stubborn { cut: each(Cut { a: 0, b: 1, c: 9 }, Cut { a: 5, b: 6, c: 7 }) }
+  var finders = 0
+  cutter: Seat = each(guests.seats)
+  for bean in ring.all_spots {
+    for seed in 0..4 {
+      round = played(cutter, bean, seed, edit player)
+      for seat in [1, 2].filter(seat => cake.located(round.probes[seat]) is not none) {
+        finders += 1
+        for slice in round.offered(seat) {
+          crown = if slice == round.bean_slice() { 30 } else { 0 }
+          expect round.scene.topping_points(seat, round.cut, slice) + crown <= round.points(seat)
+        }
+      }
+    }
+  }
+
+  expect finders > 0
+}
