@@ -33,16 +33,22 @@ pub fn scene_with(cutter: Seat) -> Scene {
   }
 }
 
-// A player who always probes the same spots, cuts the same way, and takes the first slice on offer.
+// A player who always probes the same spots, cuts the same way, and takes the same slice if it's
+// left.
 pub data Stubborn {
   spots: [Spot; scene.cutter_probes] = [0, 3, 6, 9],
   cut: Cut = Cut { a: 0, b: 1, c: 9 },
+  wanted: Slice = :a,
   events: List<Event> = [],
 }
 
 pub Stubborn is Player {
   fn probe(edit self, _scene: Scene, probes: [Probe]) -> Spot { @spots[probes.size] }
   fn cut(edit self, _scene: Scene, _probes: [Probe]) -> Cut { @cut }
-  fn pick(edit self, _scene: Scene, _probes: [Probe], _cut: Cut, left: [Slice]) -> Slice { left[0] }
+
+  fn pick(edit self, _scene: Scene, _probes: [Probe], _cut: Cut, left: [Slice]) -> Slice {
+    if left.has(@wanted) { @wanted } else { left[0] }
+  }
+
   fn notice(edit self, _scene: Scene, event: Event) { @events.push(event) }
 }

@@ -36,6 +36,9 @@ spec fn asked_for(probes: [Probe]) -> Bool {
   every probe in probes { Dialog.probe returned probe.spot }
 }
 
+// The cake that's shown at the crowning is the one that was just served.
+claim before story.crowning(_, served) { last Party.serve returned served }
+
 fn play(edit party: Party, cakes: Cakes) {
   var dialog = Dialog()
   Console.print(story.welcome(party.guests))

@@ -141,6 +141,11 @@ fn probe_cake<P: Player>(
     are_all_felt(result) and result.size <= scene.probes_allowed(seat)
   }
 
+  // Nobody's turn is cut short while they still don't know where the bean is.
+  claim if succeeds {
+    result.size == scene.probes_allowed(seat) or cake.located(result) is not none
+  }
+
   // A computer guest chooses each spot once, from what they've felt, and the knife goes there.
   claim before cake.next_probe(known, _) {
     are_all_felt(known) and cake.next_probe.calls.size == known.size

@@ -62,6 +62,22 @@ test "the cutter gets four probes, and stops on finding the bean" {
   expect played(0, 3, 1, edit player).probes[0].size == 2
 }
 
+test "the player's probes, cut and pick are the ones that count" (
+  spots: [Spot; 4],
+  cut: Cut,
+  wanted: Slice,
+  bean: Spot,
+  seed: Int,
+) {
+  var player = Stubborn { spots, cut, wanted }
+  cutter: Seat = each(guests.seats)
+  round = played(cutter, bean, seed, edit player)
+  probed = round.probes[guests.player].map(probe => probe.spot)
+  expect probed == spots[..probed.size]
+  if cutter == guests.player { expect round.cut == cut }
+  if round.offered(guests.player).has(wanted) { expect round.slice_of(guests.player) == wanted }
+}
+
 // Works out a slice's value in floats, one spot at a time.
 fn plain_value(round: Round, seat: Seat, slice: Slice) -> F64 {
   weights = round.scene.belief(seat, round.probes[seat], round.cut).weights
