@@ -19,6 +19,10 @@ pub type Plan =
 const slack_points = 2
 
 pub fn choose_cut(scene: Scene, cutter: Character, probes: [Probe], edit rng: Rng) -> (Plan, Cut) {
+  // Only a cutter who has felt something plays a trick, and a decoy is never where the bean may be.
+  claim if probes.all(probe => probe.felt == :crumbs) { result.0 == :honest }
+  claim if result.0 is :decoy(spot) { not cake.allows(probes, spot) }
+
   plan = think_of_plan(cutter, probes, edit rng)
   cut = cut_for(scene, plan, probes, edit rng)
 

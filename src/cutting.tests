@@ -30,6 +30,39 @@ test "a decoy points at a slice without the bean, even right beside it" {
   expect cut.slice_at(decoy) != cut.slice_at(bean)
 }
 
+test "each character thinks of tricks as often as their habits say, after a bump or the bean" {
+  var rng = random.new(1), decoys = 0, poker_faces = 0
+  cutter = each(Character.all)
+  probes = [Probe { spot: 12, felt: :crumbs }, Probe { spot: 4, felt: each(:bump, :bean) }]
+  for _ in 0..2000 {
+    match think_of_plan(cutter, probes, edit rng) {
+      :decoy(_) => decoys += 1
+      :poker_face => poker_faces += 1
+      :honest => {}
+    }
+  }
+
+  // To within three percentage points.
+  expect (decoys - 20 * cutter.decoys).abs() <= 60
+  expect (poker_faces - 20 * cutter.poker_faces).abs() <= 60
+}
+
+// Nobody trusts this cutter, so many a decoy is given up for an honest cut.
+test "the plan that the recap reports is the one that the cut follows" {
+  var rng = random.new(1)
+  (scene, bean) = (Scene { ..scene_with(2), trust: [each(0, 90); 3] }, each(ring.all_spots))
+  for _ in 0..5 {
+    (plan, cut) = choose_cut(scene, :felix, found_at(bean), edit rng)
+    expect suspects(scene, cut) == match plan {
+      :honest => [cut.slice_at(bean)]
+      :poker_face => []
+      :decoy(spot) => [cut.slice_at(spot)]
+    }
+
+    if plan is :decoy(spot) { expect cut.slice_at(spot) != cut.slice_at(bean) }
+  }
+}
+
 fn decoys_in_100_cuts(scene: Scene, cutter: Character) -> Int {
   var rng = random.new(1), decoys = 0
   for _ in 0..100 {
