@@ -1,4 +1,5 @@
 // These tests run the real main on a simulated machine.
+import random
 import server/scenarios { CommandResult, becomes_true, run_command, start_command }
 
 fn with_game(scene: fn()) { scenarios.run(main, autostart: false, scene) }
@@ -146,5 +147,28 @@ test "any party can be played to its end, on 80 columns" (seed: Int, noise: Text
     expect result.stdout.count("Everyone bites.") == 3
     expect result.stdout.count("to an onlooker") == 3
     expect result.stdout.lines().all(line => line.size < 80)
+  })
+}
+
+test "a player who knows the seed finds every bean, and it's still there at the crowning" (
+  seed: Int,
+) with scenarios {
+  var input = "", expected = List<Text>()
+  for stream in 1..=3 {
+    var rng = random.stream(seed, stream)
+    spot = cake.bake(edit rng).bean + 1
+
+    // If slice A is gone, B is taken. Otherwise the spare answer is refused at the next question.
+    input.add(if stream < 3 { "{spot}\na\nb\n" } else { "{spot}\n1 7 13\nserve\n" })
+    expected.push("Clink! The bean is at {spot}.")
+    expected.push("Everyone bites. The bean is at {spot},")
+  }
+
+  with_game(() => {
+    lines =
+      run_command("--cakes 3 --seed={seed}", input: input).stdout.lines().map(line => "{line}")
+    told = lines.filter(line => line.contains("The bean is at"))
+    expect told.size == expected.size
+    for index, line in told { expect line.starts_with(expected[index]) }
   })
 }

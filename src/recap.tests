@@ -2,6 +2,7 @@ import random
 import ./cake { Cake }
 import ./fixtures { Stubborn, scene_with, toppings, trio }
 import ./ring { Cut, Spot }
+import ./scene { Scene }
 
 fn players_cut(cut: Cut, bean: Spot) -> Round {
   var stubborn = Stubborn { cut }, rng = random.new(1)
@@ -23,6 +24,59 @@ test "a cut is judged by where the bean really was" {
 test "the recap says what the cutter knew" {
   expect knife_and_plan(players_cut(even, 3)) == "You had found the bean."
   expect knife_and_plan(players_cut(even, 14)) == "You had felt only crumbs, at 1, 4, 7 and 10."
+}
+
+test "the recap names both spots if the cutter had only narrowed the bean down" {
+  expect knife_and_plan(players_cut(even, 10)) == "You knew that the bean was at 9 or 11."
+}
+
+fn felixs_cut(bean: Spot, seed: Int) -> Round {
+  var stubborn = Stubborn {}, rng = random.new(seed)
+  scene = Scene { ..scene_with(1), guests: Guests { ..trio, rivals: [:felix, :odile] } }
+  round.play(scene, Cake(toppings, bean), edit stubborn, edit rng)
+}
+
+test "the slice that the recap calls a decoy is the one that was meant, and has no bean" {
+  var decoys = 0
+  for bean in ring.all_spots {
+    past = felixs_cut(bean, bean)
+    some(:decoy(spot)) = past.plan else continue
+    decoys += 1
+    for slice in Slice.all {
+      is_named = knife_and_plan(past).ends_with(", and cut {slice.letter} as a decoy.")
+      expect is_named == (slice == past.cut.slice_at(spot))
+      expect not (is_named and slice == past.bean_slice())
+    }
+  }
+
+  expect decoys > 0
+}
+
+test "the recap credits a cut only with the picks that it changed" {
+  var kinds = Set<Text>()
+  for past in [sliver, lean, even].flat_map(
+    cut => ring.all_spots.map(bean => players_cut(cut, bean))
+  ) {
+    for seat in [1, 2] {
+      (who, took, probes) = (trio.rivals[seat - 1].title, past.slice_of(seat), past.probes[seat])
+
+      // A guest with no trust at all reads nothing into a cut.
+      unmoved =
+        Scene { ..past.scene, trust: [0; 3] }.pick(seat, probes, past.cut, past.offered(seat))
+      (kind, sentence) = if unmoved != took {
+        ("swayed", "The cut talked {who} out of {unmoved.letter} and into {took.letter}.")
+      } else if cake.possible_spots(probes).size == 1 {
+        ("knew", "{who} had found the bean anyway.")
+      } else {
+        ("unmoved", "{who} would have taken {took.letter} anyway.")
+      }
+
+      expect effect_on(past, seat) == sentence
+      _ = kinds.add(kind)
+    }
+  }
+
+  expect kinds.size == 3
 }
 
 expect result_line(trio, [1]) == "Odile wins the party!"

@@ -1,0 +1,58 @@
+import ./fixtures { Stubborn, scene_with, trio }
+
+// The words of each line, so that a table can be checked without its padding.
+fn has_row(text: Str, row: Str) -> Bool {
+  text.lines().any(line => line.words().list().join(" ") == row)
+}
+
+test "the welcome gives each guest's own tastes" {
+  expect welcome(trio).ends_with("""
+      points a spot  @ cherry  % almond  * sugar  ~ orange
+      You                   0         3        2         1
+      Odile                 1         0        3         2
+      Marta                 2         1        0         3
+    """)
+}
+
+test "the order of choosing starts at the cutter's left" {
+  expect fresh_cake(scene_with(0)).contains("is Odile, then Marta, then you.")
+  expect fresh_cake(scene_with(1)).contains("is Marta, then you, then Odile.")
+  expect fresh_cake(scene_with(2)).contains("is you, then Odile, then Marta.")
+}
+
+test "the knife's report names the spot, and what was felt there" {
+  expect felt([Probe { spot: 0, felt: :crumbs }])
+    .starts_with("Only crumbs at 1, and on either side.\n")
+  expect felt([Probe { spot: 17, felt: :bump }])
+    .starts_with("A bump! The bean is right beside 18.\n")
+  expect felt([Probe { spot: 17, felt: :bump }, Probe { spot: 1, felt: :crumbs }])
+    .starts_with("Only crumbs at 2, and on either side. So the bean must be at 17.\n")
+}
+
+test "a slice is pointed out if it's poor by the cutter's taste" {
+  cherries = Cut { a: 0, b: 3, c: 10 }  // Slice A is worth 0 to the player, and 6 to Marta.
+  expect cut_cake(scene_with(0), [], cherries).contains("A would be a poor slice for you.")
+  expect not cut_cake(scene_with(2), [], cherries).contains("poor slice")
+}
+
+test "the cutter, the crown and the scores are announced as they were played" (seed: Int) {
+  var party = Party(seed), stubborn = Stubborn {}, totals = [0, 0, 0]
+  (left, right) = (party.guests.rivals[0].title, party.guests.rivals[1].title)
+  names: List<Text> = ["You", left, right]
+  for cake_number in 1..=6 {
+    before = heading(party, 6)
+    served = party.serve(edit stubborn)
+    expect before.contains("Cake {cake_number} of 6: {names[served.scene.cutter]} cut")
+
+    text = crowning(party, served)
+    bean_slice = served.cut.slice_at(served.cake.bean)
+    expect text.contains("The bean is at {served.cake.bean + 1}, in slice {bean_slice.letter}.")
+    for seat in seats {
+      (slice, toppings) = (served.slice_of(seat), served.topping_points(seat))
+      totals[seat] += toppings + if slice == bean_slice { 30 } else { 0 }
+      crown = if slice == bean_slice { "30" } else { "-" }
+      expect has_row(text, "{names[seat]} {slice.letter} {toppings} {crown} {totals[seat]}")
+      expect text.contains("{names[seat]} wear") == (slice == bean_slice)
+    }
+  }
+}
