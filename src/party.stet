@@ -61,9 +61,7 @@ pub fn Party.trust(self, reader: Seat, cutter: Seat) -> Trust {
   claim result >= @guests.first_trust(reader) or any past in @rounds { was_trick_by(cutter, past) }
 
   var trust = @guests.first_trust(reader)
-  for index, past in @rounds {
-    invariant trust == earned_trust(@guests.first_trust(reader), cutter, @rounds[..index])
-
+  for past in @rounds {
     if past.scene.cutter != cutter { continue }
     trust = reading.trust_after(trust, past.scene.appetite(cutter), past.cut, past.cake.bean)
   }
