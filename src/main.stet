@@ -1,7 +1,7 @@
 // Who Gets the Bean: a cut-and-choose game over a cake with a hidden bean.
 import cli
 import io
-import ./cake { Probe }
+import ./cake { Cake, Probe }
 import ./dialog { Dialog, WentHome }
 import ./guests { seat_count }
 import ./party { Party }
@@ -20,7 +20,8 @@ data Options {
 
 Options is cli.Cli
 
-// The player can't peek either. All the probes that reach them are at spots that they asked for.
+// The player can't peek either, and isn't lied to. Every probe that reaches them is a real one, at
+// a spot that they asked for.
 claim before Dialog.probe(_, _, probes) inside round.play { asked_for(probes) }
 claim before Dialog.cut(_, _, probes) inside round.play { asked_for(probes) }
 claim before Dialog.pick(_, _, probes, _, _) inside round.play { asked_for(probes) }
@@ -33,7 +34,9 @@ claim before Dialog.notice(_, _, event) inside round.play {
 }
 
 spec fn asked_for(probes: [Probe]) -> Bool {
-  every probe in probes { Dialog.probe returned probe.spot }
+  every probe in probes {
+    Dialog.probe returned probe.spot and Cake.probe returned probe
+  }
 }
 
 // The cake that's shown at the crowning is the one that was just served.
