@@ -21,6 +21,17 @@ test "a cut is judged by where the bean really was" {
   expect verdict(players_cut(even, each(0, 7, 15))) == :silent
 }
 
+// In these cuts slice A is a sliver with no bean, and slice B, with the bean, is lean too.
+test "a cut that draws more belief to an empty slice isn't said to show the bean" {
+  fooled = cake_recap(0, players_cut(Cut { a: 2, b: 3, c: 5 }, 3))
+  expect fooled.contains("to an onlooker        6% ->  62%    11% ->  21%")
+  expect fooled.starts_with("Cake 1: your cut pointed the wrong way.")
+
+  torn = cake_recap(0, players_cut(Cut { a: 2, b: 3, c: 4 }, 3))
+  expect torn.contains("to an onlooker        6% ->  49%     6% ->  33%")
+  expect torn.starts_with("Cake 1: your cut pointed two ways.")
+}
+
 test "the recap says what the cutter knew" {
   expect knife_and_plan(players_cut(even, 3)) == "You had found the bean."
   expect knife_and_plan(players_cut(even, 14)) == "You had felt only crumbs, at 1, 4, 7 and 10."
