@@ -26,6 +26,18 @@ fn onlooker(past: Round) -> Belief {
 
 // Goes by how many percentage points the cut added to each slice's chance.
 fn verdict(past: Round) -> Verdict {
+  // A cut is only said to show the bean if it drew more belief there than to any other slice.
+  claim if result is :betrayed | :hinted {
+    every slice: Slice {
+      slice == past.bean_slice() or gain(past, slice) < gain(past, past.bean_slice())
+    }
+  }
+
+  // And it's only said to point the wrong way if an empty slice drew more.
+  claim if result == :misled {
+    any slice: Slice { gain(past, slice) > gain(past, past.bean_slice()) }
+  }
+
   on_bean = gain(past, past.bean_slice())
   if on_bean >= 25 { return :betrayed }
   if on_bean >= 10 { return :hinted }

@@ -32,6 +32,36 @@ test "a cut that draws more belief to an empty slice isn't said to show the bean
   expect torn.starts_with("Cake 1: your cut pointed two ways.")
 }
 
+// What each slice gained in the onlooker's row, as the recap prints it.
+fn printed_gains(text: Str) -> List<Int> {
+  row = text.lines().first_where(line => line.contains("to an onlooker")) else panic("it's there")
+  percents = row.words().filter_map(word => word.trim_suffix("%").to_int())
+  [0, 2, 4].map(column => percents[column + 1] - percents[column])
+}
+
+test "whatever the cut, its verdict agrees with the table below it" {
+  var verdicts = Set<Text>()
+  for cut in ring.all_cuts() {
+    for slice in Slice.all {
+      text = cake_recap(0, players_cut(cut, cut.start(slice)))
+      var gains = printed_gains(text)
+      on_bean = gains.remove(Int(slice))
+      elsewhere = max(gains[0], gains[1])
+      words = text.lines()[0].trim_prefix("Cake 1: your cut ")
+      _ = verdicts.add(words)
+      match words {
+        "gave the bean away." => expect on_bean >= 25 and on_bean > elsewhere
+        "hinted at the bean." => expect 10 <= on_bean < 25 and on_bean > elsewhere
+        "pointed two ways." => expect 10 <= on_bean <= elsewhere < on_bean + 20
+        "pointed the wrong way." => expect elsewhere >= 20 and elsewhere > on_bean + 10
+        else => expect words == "gave little away." and on_bean < 10 and elsewhere < 20
+      }
+    }
+  }
+
+  expect verdicts.size == Verdict.all.size
+}
+
 test "the recap says what the cutter knew" {
   expect knife_and_plan(players_cut(even, 3)) == "You had found the bean."
   expect knife_and_plan(players_cut(even, 14)) == "You had felt only crumbs, at 1, 4, 7 and 10."
