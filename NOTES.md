@@ -23,7 +23,7 @@
 - A slice with under half of that third is suspicious, and the game points it out. If the bean was in such a slice, trust in that cutter rises halfway to 90%. If it was elsewhere, trust halves.
 - A computer guest who values two slices equally takes the earlier letter.
 - A computer cutter who has felt only crumbs cuts honestly. So does one who expects to be left with their own decoy.
-- The recap judges a cut by how it would move an onlooker who has no probes, and trusts it 80%.
+- The recap judges a cut by how it would move an onlooker who has no probes, and trusts it 80%. A cut "hinted at the bean" if it added 10 points to the chance of the bean's slice, and "gave the bean away" at 25, provided that no empty slice gained as much. If one did, it "pointed two ways", or "the wrong way" if that slice gained 20 more. Below 10, it "pointed the wrong way" if an empty slice gained 20, and otherwise "gave little away".
 - Guests who tie for the best score share the win.
 - Quitting, or the end of the input, shows the recap of the finished cakes, names no winner and exits with 0.
 - A seed fixes the guests and the cakes. With the same answers, it repeats the whole party.

@@ -80,7 +80,7 @@ test "the party ends with what each cut gave away, and the scores" with scenario
       "Cake 1: Felix's cut gave little away.\n  Felix had found the bean, and cut with a poker face."
     )
     expect text.contains(
-      "Cake 2: Anton's cut hinted at the bean.\n  Anton had felt only crumbs, at 4, 10, 13 and 16, and cut honestly."
+      "Cake 2: Anton's cut pointed two ways.\n  Anton had felt only crumbs, at 4, 10, 13 and 16, and cut honestly."
     )
     expect text.ends_with("""
       Cake 3: your cut pointed the wrong way.

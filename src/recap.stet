@@ -17,6 +17,7 @@ table Verdict | words: Str {
   betrayed    | "gave the bean away"
   hinted      | "hinted at the bean"
   silent      | "gave little away"
+  split       | "pointed two ways"
   misled      | "pointed the wrong way"
 }
 
@@ -39,9 +40,16 @@ fn verdict(past: Round) -> Verdict {
   }
 
   on_bean = gain(past, past.bean_slice())
-  if on_bean >= 25 { return :betrayed }
-  if on_bean >= 10 { return :hinted }
-  if Slice.all.any(slice => gain(past, slice) >= 20) { :misled } else { :silent }
+  empty = Slice.all.filter(slice => slice != past.bean_slice())
+  elsewhere = max(gain(past, empty[0]), gain(past, empty[1]))
+
+  if on_bean < 10 {
+    return if elsewhere >= 20 { :misled } else { :silent }
+  }
+
+  if elsewhere >= on_bean + 20 { return :misled }
+  if elsewhere >= on_bean { return :split }
+  if on_bean >= 25 { :betrayed } else { :hinted }
 }
 
 fn gain(past: Round, slice: Slice) -> Int {

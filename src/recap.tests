@@ -28,7 +28,7 @@ test "a cut that draws more belief to an empty slice isn't said to show the bean
   expect fooled.starts_with("Cake 1: your cut pointed the wrong way.")
 
   torn = cake_recap(0, players_cut(Cut { a: 2, b: 3, c: 4 }, 3))
-  expect torn.contains("to an onlooker        6% ->  49%     6% ->  33%")
+  expect torn.contains("to an onlooker        6% ->  49%    6% ->  33%")
   expect torn.starts_with("Cake 1: your cut pointed two ways.")
 }
 
