@@ -43,6 +43,16 @@ fn expect_no_peeking(seat: Seat, one: Round, other: Round) {
   }
 }
 
+test "where Marta probes doesn't depend on whether Odile has found the bean" {
+  var player = Stubborn {}
+  seed = each(0..4)
+  odiles_first = played(0, 0, seed, edit player).probes[1][0].spot
+  found = played(0, odiles_first, seed, edit player)
+  missed = played(0, ring.clockwise(odiles_first, 9), seed, edit player)
+  expect (found.probes[1].size, missed.probes[1].size) == (1, 2)
+  expect found.probes[2][0].spot == missed.probes[2][0].spot
+}
+
 test "a computer guest acts the same wherever the bean is, until their own knife can tell" {
   var player = Stubborn {}
   (cutter, seed) = (each(guests.seats), each(0..4))
