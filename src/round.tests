@@ -56,13 +56,10 @@ test "where Marta probes doesn't depend on whether Odile has found the bean" {
 test "a computer guest acts the same wherever the bean is, until their own knife can tell" {
   var player = Stubborn {}
   (cutter, seed) = (each(guests.seats), each(0..4))
-  (seat, rival) = each((1, 2), (2, 1))
+  seat = each(1, 2)
   rounds = ring.all_spots.map(bean => played(cutter, bean, seed, edit player))
   for one in rounds {
-    // The two share a random generator, so they get the same rolls only if the rival used as many.
-    for other in rounds.filter(other => other.probes[rival].size == one.probes[rival].size) {
-      expect_no_peeking(seat, one, other)
-    }
+    for other in rounds { expect_no_peeking(seat, one, other) }
   }
 }
 
