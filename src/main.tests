@@ -21,18 +21,18 @@ test "the player probes, picks and is crowned" with scenarios {
     text = transcript(first_cake)
     expect text.contains("Clink! The bean is at 2.")
     expect text.contains("""
-      Anton takes B.
-      > Which slice do you take: A or C?
+      Anton takes A.
+      > Which slice do you take: B or C?
       You take C.
-      Felix takes what's left, A.
+      Felix takes what's left, B.
 
       Everyone bites. The bean is at 2, in slice C.
       \\^^^/  You wear the crown!
 
                slice  toppings  crown  score so far
         You    C             9     30            39
-        Felix  A            11      -            11
-        Anton  B            15      -            15
+        Felix  B            11      -            11
+        Anton  A             1      -             1
       """)
   })
 }
@@ -49,18 +49,19 @@ test "only the last cut that the player tried is served" with scenarios {
     text = transcript(first_cake + second_cake + "2\nserve\n1 7 13\n1 1 2\n9,2,1\nserve\n")
     expect text.count("A cut is three different numbers from 1 to 18.") == 2
     expect text.contains("Without the bean, A would be a poor slice for you.")
-    expect text.contains("Felix takes A.\nAnton takes B.\nYou take what's left, C.\n")
+    expect text.contains("Felix takes A.\nAnton takes C.\nYou take what's left, B.\n")
+    expect text.contains("A (1)   B (2-8) bean       C (9-18)")
   })
 }
 
 test "a wrong answer is explained, and costs nothing" with scenarios {
   with_game(() => {
-    text = transcript("\n19\nHELP\n9\n9\n2\nd\nb\nc\n")
+    text = transcript("\n19\nHELP\n9\n9\n2\nd\na\nc\n")
     expect text.count("Type one number from 1 to 18.") == 2
     expect text.count(story.help) == 2
     expect text.contains("You've tried there.\n> Probe 2 of 2: which spot?\nClink!")
     expect text.contains("Type a slice's letter.")
-    expect text.contains("Slice B is already taken.")
+    expect text.contains("Slice A is already taken.")
     expect text.contains("You wear the crown!")
   })
 }
@@ -77,26 +78,26 @@ test "the party ends with what each cut gave away, and the scores" with scenario
   with_game(() => {
     text = transcript(first_cake + second_cake + third_cake)
     expect text.contains(
-      "Cake 1: Felix's cut gave little away.\n  Felix had found the bean, and cut with a poker face."
+      "Cake 1: Felix's cut pointed the wrong way.\n  Felix had found the bean, and cut A as a decoy."
     )
     expect text.contains(
-      "Cake 2: Anton's cut pointed two ways.\n  Anton had felt only crumbs, at 4, 10, 13 and 16, and cut honestly."
+      "Cake 2: Anton's cut gave the bean away.\n  Anton had found the bean, and cut honestly."
     )
     expect text.ends_with("""
       Cake 3: your cut pointed the wrong way.
-        You had found the bean. The cut talked Felix out of B and into A. Anton had
-        found the bean anyway. The crown went to Anton.
+        You had found the bean. The cut talked Felix out of B and into A. Anton
+        would have taken C anyway. The crown went to you.
 
-        chance of the bean         A (1)    B (2-8) bean       C (9-18)
-        to an onlooker        6% ->  73%     39% ->  11%    56% ->  16%
-        to Felix              8% ->  78%     58% ->  14%    33% ->   8%
-        to Anton              0% ->   0%    100% -> 100%     0% ->   0%
+        chance of the bean         A (1)   B (2-8) bean       C (9-18)
+        to an onlooker        6% ->  73%    39% ->  11%    56% ->  16%
+        to Felix              8% ->  78%    58% ->  14%    33% ->   8%
+        to Anton              0% ->   0%    50% ->  50%    50% ->  50%
 
       === Scores after 3 cakes ===
                crowns  toppings  score
-        You         2        33     93
-        Anton       1        29     59
-        Felix       0        27     27
+        You         3        26    116
+        Anton       0        30     30
+        Felix       0        23     23
 
       You win the party!
       For the same guests and cakes again, play with --seed 4.
@@ -119,7 +120,7 @@ test "each question is shown before the game waits for its answer" with scenario
     game = start_command(short_party)
     expect becomes_true(1s, () => game.stdout().ends_with("> Probe 1 of 2: which spot?\n"))
     game.type_text("2\n")
-    expect becomes_true(1s, () => game.stdout().ends_with("> Which slice do you take: A or C?\n"))
+    expect becomes_true(1s, () => game.stdout().ends_with("> Which slice do you take: B or C?\n"))
     game.type_text("q\n")
     expect game.wait_for_exit(1s) == 0
   })

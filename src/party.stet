@@ -1,5 +1,5 @@
 // A run of cakes at one table, with the scores and the trust that carry over between them.
-import random { Rng }
+import random
 import ./cake { Cake }
 import ./guests { Guests, Seat, seat_count, seats }
 import ./reading { Trust }
@@ -24,11 +24,11 @@ spec fn follows(scene: Scene, guests: Guests, earlier: [Round]) -> Bool {
 }
 
 // Each cake has its own stream, so a seed bakes the same cakes however they're played. This
-// returns the rest of that stream too, for the guests to roll.
-fn bake_for(seed: Int, index: Int) -> (Cake, Rng) {
+// returns that stream's next number too, as the luck that the guests' dice come from.
+fn bake_for(seed: Int, index: Int) -> (Cake, u64) {
   var rng = random.stream(seed, index + 1)
   baked = cake.bake(edit rng)
-  (baked, rng)
+  (baked, rng.next())
 }
 
 pub fn Party.new(seed: Int) -> Party {
@@ -86,15 +86,13 @@ pub fn Party.serve<P: Player>(edit self, edit player: P) -> Round {
   }
 
   // The guests' dice don't repeat the rolls that placed the bean.
-  claim before round.play(_, _, _, dice) {
-    identical(dice, bake_for(old @seed, (old @rounds).size).1)
-  }
+  claim before round.play(_, _, _, luck) { luck == bake_for(old @seed, (old @rounds).size).1 }
 
-  var (baked, rng) = bake_for(@seed, @rounds.size)
+  (baked, luck) = bake_for(@seed, @rounds.size)
   cutter = @next_cutter()
   trust = [@trust(0, cutter), @trust(1, cutter), @trust(2, cutter)]
   scene = Scene { guests: @guests, toppings: baked.toppings, cutter, trust }
-  served = round.play(scene, baked, edit player, edit rng)
+  served = round.play(scene, baked, edit player, luck)
   @rounds.push(served)
   served
 }

@@ -1,12 +1,11 @@
-import random
 import ./cake { Cake }
 import ./fixtures { Stubborn, scene_with, toppings, trio }
 import ./ring { Cut, Spot }
 import ./scene { Scene }
 
 fn players_cut(cut: Cut, bean: Spot) -> Round {
-  var stubborn = Stubborn { cut }, rng = random.new(1)
-  round.play(scene_with(player), Cake(toppings, bean), edit stubborn, edit rng)
+  var stubborn = Stubborn { cut }
+  round.play(scene_with(player), Cake(toppings, bean), edit stubborn, 1)
 }
 
 // To the player, slice A's toppings are worth 0, 6 and 8 points in these cuts, of 26 in all.
@@ -21,22 +20,22 @@ test "a cut is judged by where the bean really was" {
   expect verdict(players_cut(even, each(0, 7, 15))) == :silent
 }
 
-// In these cuts slice A is a sliver with no bean, and slice B, with the bean, is lean too.
-test "a cut that draws more belief to an empty slice isn't said to show the bean" {
-  fooled = cake_recap(0, players_cut(Cut { a: 2, b: 3, c: 5 }, 3))
-  expect fooled.contains("to an onlooker        6% ->  62%    11% ->  21%")
-  expect fooled.starts_with("Cake 1: your cut pointed the wrong way.")
-
-  torn = cake_recap(0, players_cut(Cut { a: 2, b: 3, c: 4 }, 3))
-  expect torn.contains("to an onlooker        6% ->  49%    6% ->  33%")
-  expect torn.starts_with("Cake 1: your cut pointed two ways.")
-}
-
 // What each slice gained in the onlooker's row, as the recap prints it.
 fn printed_gains(text: Str) -> List<Int> {
   row = text.lines().first_where(line => line.contains("to an onlooker")) else panic("it's there")
   percents = row.words().filter_map(word => word.trim_suffix("%").to_int())
   [0, 2, 4].map(column => percents[column + 1] - percents[column])
+}
+
+// In these cuts slice A is a sliver with no bean, and slice B, with the bean, is lean too.
+test "a cut that draws more belief to an empty slice isn't said to show the bean" {
+  fooled = cake_recap(0, players_cut(Cut { a: 2, b: 3, c: 5 }, 3))
+  expect printed_gains(fooled) == [62 - 6, 21 - 11, 17 - 83]
+  expect fooled.starts_with("Cake 1: your cut pointed the wrong way.")
+
+  torn = cake_recap(0, players_cut(Cut { a: 2, b: 3, c: 4 }, 3))
+  expect printed_gains(torn) == [49 - 6, 33 - 6, 18 - 89]
+  expect torn.starts_with("Cake 1: your cut pointed two ways.")
 }
 
 test "whatever the cut, its verdict agrees with the table below it" {
@@ -72,9 +71,9 @@ test "the recap names both spots if the cutter had only narrowed the bean down" 
 }
 
 fn felixs_cut(bean: Spot, seed: Int) -> Round {
-  var stubborn = Stubborn {}, rng = random.new(seed)
+  var stubborn = Stubborn {}
   scene = Scene { ..scene_with(1), guests: Guests { ..trio, rivals: [:felix, :odile] } }
-  round.play(scene, Cake(toppings, bean), edit stubborn, edit rng)
+  round.play(scene, Cake(toppings, bean), edit stubborn, u64(seed))
 }
 
 test "the slice that the recap calls a decoy is the one that was meant, and has no bean" {
@@ -91,6 +90,24 @@ test "the slice that the recap calls a decoy is the one that was meant, and has 
   }
 
   expect decoys > 0
+}
+
+test "the recap names the plan that a computer cutter followed" {
+  var plans = Set<Text>()
+  for past in ring.all_spots.flat_map(
+    bean => [0, 1, 2].map(seed => felixs_cut(bean, seed + 3 * bean))
+  ) {
+    ending = match past.plan {
+      some(:honest) => ", and cut honestly."
+      some(:poker_face) => ", and cut with a poker face."
+      else => " as a decoy."
+    }
+
+    expect knife_and_plan(past).starts_with("Felix ") and knife_and_plan(past).ends_with(ending)
+    _ = plans.add(ending)
+  }
+
+  expect plans.size == 3
 }
 
 test "the recap credits a cut only with the picks that it changed" {

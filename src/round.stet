@@ -72,7 +72,13 @@ spec fn is_own(guest: Seat, probes: [Probe]) -> Bool {
   any probe_cake(_, seat, _, _, _) returned felt { seat == guest and felt == probes }
 }
 
-pub fn play<P: Player>(scene: Scene, baked: Cake, edit player: P, edit rng: Rng) -> Round {
+// The dice for a computer guest's next decision. Each has its own, which go by nothing but the
+// cake's luck, the seat and how far that guest has probed, so no secret can shift another's rolls.
+fn dice(luck: u64, seat: Seat, probes_made: Size) -> Rng {
+  random.stream(luck, probes_made * seat_count + seat)
+}
+
+pub fn play<P: Player>(scene: Scene, baked: Cake, edit player: P, luck: u64) -> Round {
   require scene.toppings == baked.toppings
 
   // The cake that's served is the one that was baked.
@@ -108,12 +114,12 @@ pub fn play<P: Player>(scene: Scene, baked: Cake, edit player: P, edit rng: Rng)
   }
 
   probes = [
-    probe_cake(scene, 0, baked, edit player, edit rng),
-    probe_cake(scene, 1, baked, edit player, edit rng),
-    probe_cake(scene, 2, baked, edit player, edit rng),
+    probe_cake(scene, 0, baked, edit player, luck),
+    probe_cake(scene, 1, baked, edit player, luck),
+    probe_cake(scene, 2, baked, edit player, luck),
   ]
 
-  (plan, cut) = cut_cake(scene, probes[scene.cutter], edit player, edit rng)
+  (plan, cut) = cut_cake(scene, probes[scene.cutter], edit player, luck)
   player.notice(scene, :cut(probes[guests.player], cut))
 
   order = scene.order()
@@ -134,7 +140,7 @@ fn probe_cake<P: Player>(
   seat: Seat,
   baked: Cake,
   edit player: P,
-  edit rng: Rng,
+  luck: u64,
 ) -> List<Probe> {
   claim if succeeds { cake.allows(result, baked.bean) }
   claim if succeeds {
@@ -159,6 +165,7 @@ fn probe_cake<P: Player>(
       probes.push(baked.probe(player.probe(scene, probes)))
       player.notice(scene, :felt(copy probes))
     } else {
+      var rng = dice(luck, seat, probes.size)
       probes.push(baked.probe(cake.next_probe(probes, edit rng)))
     }
   }
@@ -166,13 +173,9 @@ fn probe_cake<P: Player>(
   probes
 }
 
-fn cut_cake<P: Player>(
-  scene: Scene,
-  probes: [Probe],
-  edit player: P,
-  edit rng: Rng,
-) -> (Plan?, Cut) {
+fn cut_cake<P: Player>(scene: Scene, probes: [Probe], edit player: P, luck: u64) -> (Plan?, Cut) {
   cutter = scene.guests.character(scene.cutter) else return (none, player.cut(scene, probes))
+  var rng = dice(luck, scene.cutter, probes.size)
   (plan, cut) = cutting.choose_cut(scene, cutter, probes, edit rng)
   (plan, cut)
 }

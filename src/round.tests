@@ -1,8 +1,7 @@
 import ./fixtures { Stubborn, scene_with, toppings }
 
 fn played(cutter: Seat, bean: Spot, seed: Int, edit player: Stubborn) -> Round {
-  var rng = random.new(seed)
-  play(scene_with(cutter), Cake(toppings, bean), edit player, edit rng)
+  play(scene_with(cutter), Cake(toppings, bean), edit player, u64.wrap(seed))
 }
 
 test "the player is told their own probes, the cut and the picks, and nothing else" (seed: Int) {
