@@ -100,6 +100,12 @@ pub fn play<P: Player>(scene: Scene, baked: Cake, edit player: P, luck: u64) -> 
 
   claim before take_slice(seen, seat, probes, _, _, _) { seen == scene and is_own(seat, probes) }
 
+  // Nor do their dice carry a secret: they come from the luck that this function was given.
+  claim before probe_cake(_, _, _, _, given) { given == luck }
+  claim before cutting.choose_cut(_, _, probes, rng) {
+    identical(rng, dice(luck, scene.cutter, probes.size))
+  }
+
   // Nor does this function, which knows where the bean is, redo or overrule what they decide.
   claim cutting.choose_cut.calls.size <= 1 and take_slice.calls.size <= seat_count
   claim if succeeds and scene.cutter != guests.player {
@@ -152,11 +158,13 @@ fn probe_cake<P: Player>(
     result.size == scene.probes_allowed(seat) or cake.located(result) is not none
   }
 
-  // A computer guest chooses each spot once, from what they've felt, and the knife goes there.
+  // A computer guest chooses each spot once, from what they've felt and with their own dice, and
+  // the knife goes there.
   claim before cake.next_probe(known, _) {
     are_all_felt(known) and cake.next_probe.calls.size == known.size
   }
 
+  claim before cake.next_probe(known, rng) { identical(rng, dice(luck, seat, known.size)) }
   claim before Cake.probe(_, spot) { seat == guests.player or last cake.next_probe returned spot }
 
   var probes = List<Probe>()

@@ -62,6 +62,16 @@ test "a computer guest acts the same wherever the bean is, until their own knife
   }
 }
 
+test "no two decisions in a cake roll the same dice" (luck: u64) {
+  var rolls = Set<u64>()
+  for seat in guests.seats {
+    for probes_made in 0..=4 {
+      var rng = dice(luck, seat, probes_made)
+      expect rolls.add(rng.next())
+    }
+  }
+}
+
 test "the cutter gets four probes, and stops on finding the bean" {
   var player = Stubborn {}
   expect played(0, 13, 1, edit player).probes[0].size == 4
