@@ -68,6 +68,11 @@ pub fn located(probes: [Probe]) -> Spot? {
     every spot: Spot { allows(probes, spot) == (spot == found) }
   }
 
+  // And whoever has only one spot left has found it.
+  claim every spot: Spot {
+    result == spot or any other: Spot { allows(probes, other) != (other == spot) }
+  }
+
   if possible_spots(probes) is [spot] { spot } else { none }
 }
 

@@ -227,7 +227,8 @@ fn Round.turn_of(self, seat: Seat) -> Int {
 }
 
 pub fn Round.slice_of(self, seat: Seat) -> Slice {
-  // The cutter gets the slice that was chosen last.
+  // Each guest gets the slice that was chosen in their own turn, and the cutter's was chosen last.
+  claim every turn in 0..seat_count { (@scene.order()[turn] == seat) == (result == @picks[turn]) }
   claim (seat == @scene.cutter) == (result == @picks[seat_count - 1])
 
   @picks[@turn_of(seat)]
