@@ -158,6 +158,11 @@ fn probe_cake<P: Player>(
     result.size == scene.probes_allowed(seat) or cake.located(result) is not none
   }
 
+  // Nor does it go on once they do.
+  claim if succeeds {
+    every made in 0..result.size { cake.located(result[..made]) is none }
+  }
+
   // A computer guest chooses each spot once, from what they've felt and with their own dice, and
   // the knife goes there.
   claim before cake.next_probe(known, _) {
