@@ -3,6 +3,9 @@
 ## Open questions
 - SPEC.md doesn't say whether tastes are secret. Here everyone knows them, since a cut can only look suspicious to someone who knows what the cutter likes.
 - SPEC.md doesn't say whether a guest learns from what others pick. Here computer guests read only the cut.
+- Should a slice's width count when a cut is read? Here only its toppings do. So a wide slice of toppings that the cutter dislikes looks suspicious, though a cutter who knows nothing of the bean would cut it too. About 3% of poker faces look suspicious, and about one honest computer cut in nine is taken for a trick and halves trust. The alternative is to allow for the chance of the bean that a slice has by its width.
+- What should "anyway" mean in the recap? Here each guest's pick is judged alone, among the slices that were really left. So it can say that Marta was talked out of B, and that Anton "would have taken B anyway", though Marta would then have had it. The alternative is to replay all the picks with nobody reading the cut.
+- Should quitting ask first? Here `quit` or `q` ends the party at once, and `q` is next to the answer `a` on the keyboard.
 
 ## Rules that must always hold
 1. The slices cover the whole cake, and no two overlap.
@@ -25,5 +28,6 @@
 - A computer cutter who has felt only crumbs cuts honestly. So does one who expects to be left with their own decoy.
 - The recap judges a cut by how it would move an onlooker who has no probes, and trusts it 80%. A cut "hinted at the bean" if it added 10 points to the chance of the bean's slice, and "gave the bean away" at 25, provided that no empty slice gained as much. If one did, it "pointed two ways", or "the wrong way" if that slice gained 20 more. Below 10, it "pointed the wrong way" if an empty slice gained 20, and otherwise "gave little away".
 - Guests who tie for the best score share the win.
-- Quitting, or the end of the input, shows the recap of the finished cakes, names no winner and exits with 0.
+- Answers may be in either case, and commas count as spaces. `h` or `?` is short for `help`, `s` for `serve` and `q` for `quit`.
+- Quitting, or the end of the input, shows the recap of the finished cakes, names no winner and exits with 0. If the input can't be read, the game says why and exits with 1, with no recap.
 - A seed fixes the guests and the cakes. With the same answers, it repeats the whole party.

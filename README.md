@@ -23,16 +23,17 @@ Answer each question with one line:
 
 Each rule is followed by where its proof stops.
 
-- **The slices.** The three slices cover the whole cake, and no two overlap. Everyone gets a different one. Choosing starts at the cutter's left, and the cutter is last.
+- **The slices.** The three slices cover the whole cake, and no two overlap. Everyone gets a different one, which is the one that was chosen in their turn. Choosing starts at the cutter's left, and the cutter is last.
 - **The crown.** Exactly one slice holds the bean, and the guest who gets it is the one who's crowned.
 - **The bean.** In every cake of a party, the bean is found where that cake was baked with it, and every probe felt it truthfully. That baking can put it in any spot is only tested.
-- **A computer guest's pick.** No computer guest passes over a slice that it expects more points from, by its own tastes and beliefs. Those beliefs come from its own probes, and from reading the cut with its own trust in the cutter. No cut, however misleading, makes it rule out a spot that its probes allow, or believe in one that they don't. How much belief a cut shifts is only tested.
-- **Trust.** However long the party, each seat acts on its own trust in the cutter, which has moved by the rule in NOTES.md once for each of that cutter's earlier cuts, and for nobody else's. It never falls below where it started unless that cutter has cut a suspicious slice with the bean elsewhere. Where it starts is only tested.
-- **Computer guests don't peek.** To probe, cut or pick, a computer guest is handed no probes but its own, and otherwise only what the table can see, and a random generator. What it decides is what's played, with no second try. The two guests share that generator, so one's rolls depend on how many the other has used. That the rolls give nothing else away is only tested.
+- **A computer guest's pick.** No computer guest passes over a slice that it expects more points from, by its own tastes and beliefs. Those beliefs come from its own probes, and from reading the cut with its own trust in the cutter. No cut, however misleading, makes it rule out a spot that its probes allow, or believe in one that they don't. Which way a cut shifts belief, and how far, is only tested.
+- **Trust.** However long the party, each seat acts on its own trust in the cutter, which has moved by the rule in NOTES.md once for each of that cutter's earlier cuts, and for nobody else's. It never falls below where it started unless that cutter has cut a suspicious slice with the bean elsewhere, which an honest cutter can do too. Where it starts is only tested.
+- **Computer guests don't peek.** To probe, cut or pick, a computer guest is handed no probes but its own, and otherwise only what the table can see, and dice that nobody else's probes can affect. What it decides is what's played, with no second try. The dice come from the same seed as the cake, and that they give nothing away about the bean is only tested.
 - **Nor does the player.** While a cake is played, the only probes that reach the player are real ones, at spots that they asked for.
-- **Turns with the knife.** A guest gets no more probes than their allowance, and fewer only if they've found the bean. That the allowance is four for the cutter and two for the others is only tested.
+- **Turns with the knife.** A guest probes until they've used their allowance or their probes leave one spot for the bean, and no longer. That the allowance is four for the cutter and two for the others is only tested.
 - **Tricks.** A computer cutter who has felt only crumbs plans no trick, and never plans a decoy at a spot where its probes allow the bean. That the cut fits the plan is only tested.
 - **Scores.** A guest scores their own slice's toppings by their own taste, and the crown's points if it holds the bean. Scores add up from cake to cake, and the winners are just those with the best score.
+- **The recap's verdicts.** A cut is only said to hint at the bean, or to give it away, if the bean's slice gained more of the onlooker's belief than any other. It's only said to point the wrong way if an empty slice gained more. Working out those gains, and how big they have to be, is only tested.
 
 The proofs stop short of the text on the screen, and they don't say that a cake is ever finished, or that the game can't crash. They rely on a lookup of a guest's liking for a topping, which is only tested.
 
@@ -43,7 +44,7 @@ Besides what's named above:
 - That the player's own probes, cut and pick are the ones that are played.
 - That computer guests act the same when only the player's probes differ, or when the bean is moved and their own knives can't tell.
 - Where computer guests probe, which cut they choose, and how often they try a trick.
-- The recap, and all that's read and printed.
+- The rest of the recap, and all that's read and printed.
 - That a party can be played to its end, whatever else is typed, and that a seed repeats it.
 - That reading the cuts scores more than ignoring them, over 300 simulated parties.
 

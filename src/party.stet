@@ -57,7 +57,7 @@ spec fn was_trick_by(cutter: Seat, past: Round) -> Bool {
 pub fn Party.trust(self, reader: Seat, cutter: Seat) -> Trust {
   claim result == earned_trust(@guests.first_trust(reader), cutter, @rounds)
 
-  // Nobody loses trust without having played a trick of their own.
+  // Nobody loses trust unless a cut of their own looked like a trick, as an honest one can.
   claim result >= @guests.first_trust(reader) or any past in @rounds { was_trick_by(cutter, past) }
 
   var trust = @guests.first_trust(reader)
