@@ -173,3 +173,28 @@ test "a player who knows the seed finds every bean, and it's still there at the 
     for index, line in told { expect line.starts_with(expected[index]) }
   })
 }
+
+// Gets through the first two cakes and the third one's probes, whatever the seed.
+const up_to_own_cut = "3\n8\na\nb\n3\n8\na\nb\n3\n8\n12\n16\n"
+
+// What's printed from the third cake on, less the recap of the other two, with single spaces
+// between its words.
+fn own_cut(seed: Int, cut: Str) -> Text {
+  result = run_command("--cakes 3 --seed {seed}", input: "{up_to_own_cut}{cut}\nserve\n")
+  (_, some(cake_on)) = result.stdout.cut_text("=== Cake 3 of 3") else panic("it was reached")
+  (played, some(recaps)) = cake_on.cut_text("Cake 1:") else panic("it was finished")
+  (_, some(recapped)) = recaps.cut_text("Cake 3:") else panic("it was recapped")
+  "{played} {recapped}".words().list().join(" ")
+}
+
+test "the recap doesn't give Anton the slice that Felix would have had" with scenarios {
+  with_game(() => {
+    text = own_cut(4, "1 5 9")
+    expect text.contains("Felix takes A. Anton takes C. You take what's left, B.")
+    expect text.contains(
+      "The cut talked Felix out of C and into A. "
+        + "Had nobody read the cut, Anton would have taken A, leaving you B. "
+        + "The crown went to Felix."
+    )
+  })
+}
