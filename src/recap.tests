@@ -137,5 +137,47 @@ test "the recap credits a cut only with the picks that it changed" {
   expect kinds.size == 3
 }
 
+// The slice that the recap says a guest would have had if the cut hadn't been read, if it says.
+fn supposed_slice(past: Round, seat: Seat) -> Slice? {
+  text = cake_recap(0, past).words().list().join(" ")
+  who = called(past.scene.guests, seat)
+  if text.contains("{who} had found the bean anyway.") { return past.slice_of(seat) }
+
+  phrases: List<Text> = ["talked {who} out of", "{who} would have taken", "leaving {who}"]
+  Slice.all.first_where(slice => phrases.any(phrase => text.contains("{phrase} {slice.letter}")))
+}
+
+// Goes round the table again with guests who have no trust, and so read nothing into a cut.
+fn expect_one_replay(past: Round) {
+  unmoved = Scene { ..past.scene, trust: [0; 3] }
+  var taken = List<Slice>()
+  for turn, seat in past.scene.order() {
+    left = scene.slices_left(taken)
+    if supposed_slice(past, seat) is some(slice) {
+      expect left.has(slice)
+      expect slice == unmoved.pick(seat, past.probes[seat], past.cut, left)
+      taken.push(slice)
+    } else {
+      expect seat == player or seat == past.scene.cutter
+      if turn == 0 { taken.push(past.slice_of(seat)) }
+    }
+  }
+}
+
+test "whatever the player cuts, all that the recap supposes could have happened together" {
+  for cut in ring.all_cuts() {
+    for slice in Slice.all { expect_one_replay(players_cut(cut, cut.start(slice))) }
+  }
+}
+
+test "so it could in any party, whoever cuts and whatever the player picks" (
+  seed: Int,
+  cut: Cut,
+  wanted: Slice,
+) {
+  var party = Party(seed), stubborn = Stubborn { cut, wanted }
+  for _ in 0..6 { expect_one_replay(party.serve(edit stubborn)) }
+}
+
 expect result_line(trio, [1]) == "Odile wins the party!"
 expect result_line(trio, [0, 2]) == "You and Marta share the win!"
