@@ -4,7 +4,6 @@
 - SPEC.md doesn't say whether tastes are secret. Here everyone knows them, since a cut can only look suspicious to someone who knows what the cutter likes.
 - SPEC.md doesn't say whether a guest learns from what others pick. Here computer guests read only the cut.
 - Should a slice's width count when a cut is read? Here only its toppings do. So a wide slice of toppings that the cutter dislikes looks suspicious, though a cutter who knows nothing of the bean would cut it too. About 3% of poker faces look suspicious, and about one honest computer cut in nine is taken for a trick and halves trust. The alternative is to allow for the chance of the bean that a slice has by its width.
-- What should "anyway" mean in the recap? Here each guest's pick is judged alone, among the slices that were really left. So it can say that Marta was talked out of B, and that Anton "would have taken B anyway", though Marta would then have had it. The alternative is to replay all the picks with nobody reading the cut.
 - Should quitting ask first? Here `quit` or `q` ends the party at once, and `q` is next to the answer `a` on the keyboard.
 
 ## Rules that must always hold
@@ -14,6 +13,7 @@
 4. A computer guest always picks the slice it values most, under its own beliefs and tastes.
 5. Everyone gets one slice, and the cutter chooses last.
 6. Nobody peeks: a guest acts only on their own probes and on what the whole table can see.
+7. What the recap says would have happened could all have happened together: it never gives one slice to two guests.
 
 ## Other rules
 - The cake has 18 spots. The cutter probes up to four and the others up to two, and a guest stops once they know where the bean is.
@@ -27,6 +27,8 @@
 - A computer guest who values two slices equally takes the earlier letter.
 - A computer cutter who has felt only crumbs cuts honestly. So does one who expects to be left with their own decoy.
 - The recap judges a cut by how it would move an onlooker who has no probes, and trusts it 80%. A cut "hinted at the bean" if it added 10 points to the chance of the bean's slice, and "gave the bean away" at 25, provided that no empty slice gained as much. If one did, it "pointed two ways", or "the wrong way" if that slice gained 20 more. Below 10, it "pointed the wrong way" if an empty slice gained 20, and otherwise "gave little away".
+- What the recap says would have happened comes from one replay of the picks, in order, in which no computer guest reads the cut. They keep their probes, tastes and rule for ties, and if the player chose before them, that pick stands.
+- If the player cut, and the first chooser was talked round, the recap says what the second would have taken "had nobody read the cut", and what that would have left the player. It does so even if that guest had found the bean, or would have ended with the same slice.
 - Guests who tie for the best score share the win.
 - Answers may be in either case, and commas count as spaces. `h` or `?` is short for `help`, `s` for `serve` and `q` for `quit`.
 - Quitting, or the end of the input, shows the recap of the finished cakes, names no winner and exits with 0. If the input can't be read, the game says why and exits with 1, with no recap.

@@ -85,8 +85,9 @@ test "the party ends with what each cut gave away, and the scores" with scenario
     )
     expect text.ends_with("""
       Cake 3: your cut pointed the wrong way.
-        You had found the bean. The cut talked Felix out of B and into A. Anton
-        would have taken C anyway. The crown went to you.
+        You had found the bean. The cut talked Felix out of B and into A. Had nobody
+        read the cut, Anton would have taken C, leaving you A. The crown went to
+        you.
 
         chance of the bean         A (1)   B (2-8) bean       C (9-18)
         to an onlooker        6% ->  73%    39% ->  11%    56% ->  16%
@@ -195,6 +196,27 @@ test "the recap doesn't give Anton the slice that Felix would have had" with sce
       "The cut talked Felix out of C and into A. "
         + "Had nobody read the cut, Anton would have taken A, leaving you B. "
         + "The crown went to Felix."
+    )
+  })
+}
+
+test "if the first chooser wasn't talked round, the second is judged as they chose" with scenarios {
+  with_game(() => {
+    text = own_cut(4, "1 8 17")
+    expect text.contains("Felix takes A. Anton takes C.")
+    expect text.contains(
+      "Felix would have taken A anyway. The cut talked Anton out of B and into C."
+    )
+  })
+}
+
+test "the replay covers a second chooser who had found the bean" with scenarios {
+  with_game(() => {
+    text = own_cut(2, "1 7 10")
+    expect text.contains("Odile takes B. Anton takes C.")
+    expect text.contains(
+      "The cut talked Odile out of C and into B. "
+        + "Had nobody read the cut, Anton would have taken B, leaving you A."
     )
   })
 }

@@ -81,7 +81,16 @@ fn computer_choosers(past: Round) -> List<Seat> {
 
 fn effect_on(past: Round, seat: Seat) -> Text {
   (who, took) = (name(past.scene.guests, seat), past.slice_of(seat))
-  otherwise = past.scene.naive_pick(seat, past.probes[seat], past.cut, past.offered(seat))
+  unread = past.unread_slices()
+  otherwise = unread[seat]
+
+  // If the first chooser was talked round, the second would have had other slices to choose from.
+  first = past.scene.order()[0]
+  if seat != first and unread[first] != past.slice_of(first) {
+    leaving = "leaving you {unread[player].letter}"
+    return "Had nobody read the cut, {who} would have taken {otherwise.letter}, {leaving}."
+  }
+
   if otherwise != took {
     return "The cut talked {who} out of {otherwise.letter} and into {took.letter}."
   }

@@ -119,9 +119,13 @@ test "the recap credits a cut only with the picks that it changed" {
       (who, took, probes) = (trio.rivals[seat - 1].title, past.slice_of(seat), past.probes[seat])
 
       // A guest with no trust at all reads nothing into a cut.
-      unmoved =
-        Scene { ..past.scene, trust: [0; 3] }.pick(seat, probes, past.cut, past.offered(seat))
-      (kind, sentence) = if unmoved != took {
+      var stubborn = Stubborn { cut: past.cut }
+      replay = round.play(Scene { ..past.scene, trust: [0; 3] }, past.cake, edit stubborn, 1)
+      (unmoved, yours) = (replay.slice_of(seat), replay.slice_of(player))
+      (kind, sentence) = if seat == 2 and replay.slice_of(1) != past.slice_of(1) {
+        supposed = "Marta would have taken {unmoved.letter}, leaving you {yours.letter}."
+        ("replayed", "Had nobody read the cut, {supposed}")
+      } else if unmoved != took {
         ("swayed", "The cut talked {who} out of {unmoved.letter} and into {took.letter}.")
       } else if cake.possible_spots(probes).size == 1 {
         ("knew", "{who} had found the bean anyway.")
@@ -134,7 +138,7 @@ test "the recap credits a cut only with the picks that it changed" {
     }
   }
 
-  expect kinds.size == 3
+  expect kinds.size == 4
 }
 
 // The slice that the recap says a guest would have had if the cut hadn't been read, if it says.

@@ -1,4 +1,5 @@
 // One cake, from the first probe to the crown.
+import arrays
 import random { Rng }
 import ./belief { expected_points }
 import ./cake { Cake, Probe }
@@ -244,8 +245,32 @@ pub proof fn one_slice_each(round: Round, seat: Seat, other: Seat) {
   claim (round.slice_of(seat) == round.slice_of(other)) == (seat == other)
 }
 
-// The slices that the guest had to choose from.
-pub fn Round.offered(self, seat: Seat) -> List<Slice> { slices_left(@picks[..@turn_of(seat)]) }
+// Replays the picks with no computer guest reading the cut, and returns each seat's slice. The
+// player keeps their own pick if it's still there.
+pub fn Round.unread_slices(self) -> [Slice; seat_count] {
+  // No slice goes to two guests.
+  claim result[0] != result[1] and result[0] != result[2] and result[1] != result[2]
+
+  // If the player chose first, that pick stands.
+  claim if @scene.order()[0] == guests.player { result[guests.player] == @picks[0] }
+
+  // Each computer guest goes by their own probes and tastes, among the slices that would be left.
+  claim every turn, seat in @scene.order() {
+    left = slices_left(@scene.order()[..turn].map(earlier => result[earlier]))
+    seat == guests.player or result[seat] == @scene.naive_pick(seat, @probes[seat], @cut, left)
+  }
+
+  order = @scene.order()
+  first = @unread_pick(order[0], [])
+  second = @unread_pick(order[1], [first])
+  third = @unread_pick(order[2], [first, second])
+  arrays.map(guests.seats, seat => [first, second, third][@turn_of(seat)])
+}
+
+fn Round.unread_pick(self, seat: Seat, taken: [Slice]) -> Slice {
+  if seat == guests.player and not taken.has(@slice_of(seat)) { return @slice_of(seat) }
+  @scene.naive_pick(seat, @probes[seat], @cut, slices_left(taken))
+}
 
 pub fn Round.bean_slice(self) -> Slice { @cut.slice_at(@cake.bean) }
 

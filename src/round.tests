@@ -4,6 +4,9 @@ fn played(cutter: Seat, bean: Spot, seed: Int, edit player: Stubborn) -> Round {
   play(scene_with(cutter), Cake(toppings, bean), edit player, u64.wrap(seed))
 }
 
+// The slices that the guest had to choose from.
+fn Round.offered(self, seat: Seat) -> List<Slice> { slices_left(@picks[..@turn_of(seat)]) }
+
 test "the player is told their own probes, the cut and the picks, and nothing else" (seed: Int) {
   var player = Stubborn {}
   round = played(1, 10, seed, edit player)
