@@ -1,10 +1,7 @@
 # Notes
 
 ## Open questions
-- SPEC.md doesn't say whether tastes are secret. Here everyone knows them, since a cut can only look suspicious to someone who knows what the cutter likes.
-- SPEC.md doesn't say whether a guest learns from what others pick. Here computer guests read only the cut.
-- Should a slice's width count when a cut is read? Here only its toppings do. So a wide slice of toppings that the cutter dislikes looks suspicious, though a cutter who knows nothing of the bean would cut it too. About 3% of poker faces look suspicious, and about one honest computer cut in nine is taken for a trick and halves trust. The alternative is to allow for the chance of the bean that a slice has by its width.
-- Should quitting ask first? Here `quit` or `q` ends the party at once, and `q` is next to the answer `a` on the keyboard.
+None.
 
 ## Rules that must always hold
 1. The slices cover the whole cake, and no two overlap.
@@ -14,22 +11,26 @@
 5. Everyone gets one slice, and the cutter chooses last.
 6. Nobody peeks: a guest acts only on their own probes and on what the whole table can see.
 7. What the recap says would have happened could all have happened together: it never gives one slice to two guests.
+8. Reading a cut never raises anyone's chance for a slice that's worth an even share or more. A cut into three slices of equal worth changes nobody's mind.
 
 ## Other rules
 - The cake has 18 spots. The cutter probes up to four and the others up to two, and a guest stops once they know where the bean is.
 - A knife feels the bean at its own spot, and a bump if the bean is in the next one.
-- Each guest gives the four toppings 0, 1, 2 and 3 points a spot, in some order, for the whole party.
+- Each guest gives the four toppings 0, 1, 2 and 3 points a spot, in some order, for the whole party. Everyone knows these tastes.
 - Two of four characters are invited. They differ in how much they trust a cut, and in how often they try a trick.
 - The knife goes round the table and reaches the player third. Choosing starts at the cutter's left.
 - `--cakes` has to be a multiple of three, since the cutter is at a disadvantage.
-- A slice draws belief by how far its toppings fall short of a third of the cake's, by the cutter's taste.
-- A slice with under half of that third is suspicious, and the game points it out. If the bean was in such a slice, trust in that cutter rises halfway to 90%. If it was elsewhere, trust halves.
+- A slice's worth is its toppings by the cutter's taste, plus 5/3 of a point a spot, unrounded, which is its share of the crown's 30. Nobody's probes come into it. An even share is a third of the three slices' worth.
+- A slice draws the reader's trust, times the fraction of an even share that its worth lacks. Fractions that add up to more than one are scaled down to one. What a slice draws is spread over its spots, the rest is spread over the ring, and the reader's own probes then rule spots out. The choosers, a computer cutter who foresees their picks, and the recap's onlooker all read a cut this way.
+- Computer guests learn nothing about the bean from others' picks.
+- A slice that's worth under half of an even share is suspicious, and the game points it out. If the bean was in such a slice, trust in that cutter rises halfway to 90%. If it was elsewhere, trust halves.
 - A computer guest who values two slices equally takes the earlier letter.
 - A computer cutter who has felt only crumbs cuts honestly. So does one who expects to be left with their own decoy.
 - The recap judges a cut by how it would move an onlooker who has no probes, and trusts it 80%. A cut "hinted at the bean" if it added 10 points to the chance of the bean's slice, and "gave the bean away" at 25, provided that no empty slice gained as much. If one did, it "pointed two ways", or "the wrong way" if that slice gained 20 more. Below 10, it "pointed the wrong way" if an empty slice gained 20, and otherwise "gave little away".
 - What the recap says would have happened comes from one replay of the picks, in order, in which no computer guest reads the cut. They keep their probes, tastes and rule for ties, and if the player chose before them, that pick stands.
 - If the player cut, and the first chooser was talked round, the recap says what the second would have taken "had nobody read the cut", and what that would have left the player. It does so even if that guest had found the bean, or would have ended with the same slice.
 - Guests who tie for the best score share the win.
-- Answers may be in either case, and commas count as spaces. `h` or `?` is short for `help`, `s` for `serve` and `q` for `quit`.
+- Answers may be in either case, and commas count as spaces. `h` or `?` is short for `help`, and `s` for `serve`.
+- `q` alone prints "Type quit to go home." and asks the same question again. It uses up no probe, and a cut that was being tried can still be served.
 - Quitting, or the end of the input, shows the recap of the finished cakes, names no winner and exits with 0. If the input can't be read, the game says why and exits with 1, with no recap.
 - A seed fixes the guests and the cakes. With the same answers, it repeats the whole party.
