@@ -16,14 +16,15 @@ pub type Dialog { input: io.Reader }
 
 pub fn Dialog.new() -> Dialog { Dialog { input: io.stdin() } }
 
-// Returns the words of the first answer that isn't help or quit.
+// Returns the words of the first answer that isn't about help or quitting.
 fn Dialog.ask(edit self, question: Str) -> List<Text> {
   loop {
     Console.print("> {question}")
     line = @input.read_line() else fail WentHome {}
     typed = answers.words(line)
     match typed {
-      ["quit" | "q"] => fail WentHome {}
+      ["quit"] => fail WentHome {}
+      ["q"] => Console.print("Type quit to go home.")  // It's next to `a`, so it may be a slip.
       ["help" | "h" | "?"] => Console.print("\n{story.help}\n")
       else => return typed
     }

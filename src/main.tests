@@ -74,6 +74,31 @@ test "quit and the end of the input both end the party" with scenarios {
   })
 }
 
+const q_hint = "Type quit to go home.\n"
+
+test "q says how to go home, and asks again" with scenarios {
+  with_game(() => {
+    question = "> Probe 1 of 2: which spot?\n"
+    expect transcript("q\n Q \nquit\n")
+      == transcript("quit\n").replace(question, [question; 3].join(q_hint))
+  })
+}
+
+test "a q before any answer changes nothing else in the party" with scenarios {
+  with_game(() => {
+    input = first_cake + second_cake + third_cake
+    var text = transcript(input.lines().map(line => "q\n{line}\n").join(""))
+    expect text.count(q_hint) == input.lines().size
+
+    plain = transcript(input)
+    for question in plain.lines().filter(line => line.starts_with("> ")) {
+      text = text.replace("{question}\n{q_hint}{question}\n", "{question}\n")
+    }
+
+    expect text == plain
+  })
+}
+
 test "the party ends with what each cut gave away, and the scores" with scenarios {
   with_game(() => {
     text = transcript(first_cake + second_cake + third_cake)
@@ -122,7 +147,7 @@ test "each question is shown before the game waits for its answer" with scenario
     expect becomes_true(1s, () => game.stdout().ends_with("> Probe 1 of 2: which spot?\n"))
     game.type_text("2\n")
     expect becomes_true(1s, () => game.stdout().ends_with("> Which slice do you take: B or C?\n"))
-    game.type_text("q\n")
+    game.type_text("quit\n")
     expect game.wait_for_exit(1s) == 0
   })
 }
