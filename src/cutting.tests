@@ -7,11 +7,24 @@ fn suspects(scene: Scene, cut: Cut) -> List<Slice> {
   reading.suspicious_slices(scene.appetite(scene.cutter), cut)
 }
 
+// The slice is the only one with under a sixth of the cutter's toppings, and the only one that a
+// reader believes in much more for the cut. It may be too wide to be suspicious, but no other is.
+fn expect_points_at(scene: Scene, cut: Cut, meant: Slice) {
+  appetite = scene.appetite(scene.cutter)
+  read = reading.read_cut(appetite, cut, 80)
+  for slice in Slice.all {
+    expect (6 * cut.total(slice, appetite) < appetite.sum()) == (slice == meant)
+    expect (read.percent(cut, slice) >= Belief.blank().percent(cut, slice) + 20) == (slice == meant)
+  }
+
+  expect suspects(scene, cut).all(slice => slice == meant)
+}
+
 test "an honest cut by someone who has found the bean points at it" {
   var rng = random.new(1)
   (scene, bean) = (scene_with(each(1, 2)), each(ring.all_spots))
   cut = cut_for(scene, :honest, found_at(bean), edit rng)
-  expect suspects(scene, cut) == [cut.slice_at(bean)]
+  expect_points_at(scene, cut, cut.slice_at(bean))
 }
 
 test "a poker face points nowhere" {
@@ -53,10 +66,10 @@ test "the plan that the recap reports is the one that the cut follows" {
   (scene, bean) = (Scene { ..scene_with(2), trust: [each(0, 90); 3] }, each(ring.all_spots))
   for _ in 0..5 {
     (plan, cut) = choose_cut(scene, :felix, found_at(bean), edit rng)
-    expect suspects(scene, cut) == match plan {
-      :honest => [cut.slice_at(bean)]
-      :poker_face => []
-      :decoy(spot) => [cut.slice_at(spot)]
+    match plan {
+      :honest => expect_points_at(scene, cut, cut.slice_at(bean))
+      :poker_face => expect suspects(scene, cut).is_empty()
+      :decoy(spot) => expect_points_at(scene, cut, cut.slice_at(spot))
     }
 
     if plan is :decoy(spot) { expect cut.slice_at(spot) != cut.slice_at(bean) }

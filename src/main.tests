@@ -106,7 +106,7 @@ test "the party ends with what each cut gave away, and the scores" with scenario
       "Cake 1: Felix's cut pointed the wrong way.\n  Felix had found the bean, and cut A as a decoy."
     )
     expect text.contains(
-      "Cake 2: Anton's cut gave the bean away.\n  Anton had found the bean, and cut honestly."
+      "Cake 2: Anton's cut hinted at the bean.\n  Anton had found the bean, and cut honestly."
     )
     expect text.ends_with("""
       Cake 3: your cut pointed the wrong way.
@@ -115,8 +115,8 @@ test "the party ends with what each cut gave away, and the scores" with scenario
         you.
 
         chance of the bean         A (1)   B (2-8) bean       C (9-18)
-        to an onlooker        6% ->  73%    39% ->  11%    56% ->  16%
-        to Felix              8% ->  78%    58% ->  14%    33% ->   8%
+        to an onlooker        6% ->  71%    39% ->  12%    56% ->  17%
+        to Felix              8% ->  76%    58% ->  15%    33% ->   9%
         to Anton              0% ->   0%    50% ->  50%    50% ->  50%
 
       === Scores after 3 cakes ===
@@ -222,6 +222,9 @@ test "the recap doesn't give Anton the slice that Felix would have had" with sce
         + "Had nobody read the cut, Anton would have taken A, leaving you B. "
         + "The crown went to Felix."
     )
+
+    expect text.contains("Without the bean, A would be a poor slice for you.")
+    expect text.contains("to an onlooker 22% -> 54% 22% -> 22% 56% -> 24%")
   })
 }
 
@@ -243,5 +246,46 @@ test "the replay covers a second chooser who had found the bean" with scenarios 
       "The cut talked Odile out of C and into B. "
         + "Had nobody read the cut, Anton would have taken B, leaving you A."
     )
+
+    expect text.contains("to an onlooker 33% -> 14% 17% -> 66% 50% -> 20%")
+  })
+}
+
+test "a wide slice with poor toppings isn't remarked on" with scenarios {
+  with_game(() => {
+    text = own_cut(4, "2 10 15")
+    expect not text.contains("poor slice")
+    expect text.contains("Felix takes A. Anton takes C.")
+    expect text.contains("The bean is at 2, in slice A.")
+    expect text.contains("to an onlooker 44% -> 29% 28% -> 18% 28% -> 52%")
+  })
+}
+
+test "a narrow slice with rich toppings is remarked on" with scenarios {
+  with_game(() => {
+    text = own_cut(4, "1 12 14")
+    expect text.contains(
+      "Without the bean, B would be a poor slice for you. The others will notice."
+    )
+
+    expect text.contains("to an onlooker 61% -> 20% 11% -> 46% 28% -> 35%")
+  })
+}
+
+test "a slice that's worth exactly half of an even share isn't remarked on" with scenarios {
+  with_game(() => { expect not own_cut(2, "1 6 10").contains("poor slice") })
+}
+
+test "three slices of equal worth move nobody's chances" with scenarios {
+  with_game(() => {
+    text = own_cut(21, "1 6 11")
+    expect text.contains("your cut gave little away.")
+    expect text.contains("to an onlooker 28% -> 28% 28% -> 28% 44% -> 44% to Odile")
+
+    words = text.words().list()
+    expect words.count(word => word == "->") == 9
+    for index, word in words {
+      if word == "->" { expect words[index - 1] == words[index + 1] }
+    }
   })
 }

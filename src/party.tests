@@ -47,12 +47,23 @@ test "guests stop trusting a player whose slivers are empty" {
   expect own_cuts.map(past => Int(past.scene.trust[1])) == [first, first / 2, first / 4]
 }
 
+test "a wide slice with poor toppings and no bean costs the cutter no trust" {
+  var player = Stubborn { cut: Cut { a: 1, b: 9, c: 14 } }
+  party = party_of(4, 3, edit player)
+  own_cut = party.rounds[2]
+  expect own_cut.scene.topping_points(guests.player, own_cut.cut, :c) == 3
+  expect own_cut.bean_slice() == :a
+  for seat in seats {
+    expect party.trust(seat, guests.player) == party.guests.first_trust(seat)
+  }
+}
+
 // The rule for trust in NOTES.md, worked out one spot at a time.
 fn plain_trust_after(trust: Int, past: Round) -> Int {
   tastes = past.scene.guests.tastes[past.scene.cutter]
-  var shares = [0, 0, 0]
+  var shares = [0, 0, 0]  // These are in thirds of a point.
   for spot in ring.all_spots {
-    shares[Int(past.cut.slice_at(spot))] += tastes.liking(past.cake.toppings[spot])
+    shares[Int(past.cut.slice_at(spot))] += 3 * tastes.liking(past.cake.toppings[spot]) + 5
   }
 
   is_poor = shares.map(share => F64(share) < F64(shares.sum()) / 6.0)

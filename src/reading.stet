@@ -1,11 +1,11 @@
 // Reading a cut.
 //
 // The cutter chooses last, so they have to be content with any slice. If one slice has few of the
-// toppings that they like, they presumably expect the bean to make up for it. Or they want you to
-// think so.
+// toppings that they like, and isn't wide enough to make up for that by its chance of the bean,
+// they presumably know that the bean is in it. Or they want you to think so.
 import ./belief { Belief }
 import ./ring { Cut, Slice, Spot, spot_count }
-import ./tastes { Appetite }
+import ./tastes { Appetite, crown_points }
 
 // How far a guest takes a cut at face value, in percent. It stops short of 100, so that a guest's
 // own probes can always overrule a cut.
@@ -15,16 +15,26 @@ pub type Trust = Int where 0 <= it <= max_trust
 // The total weight of a reading, before rounding.
 const certainty = 1000 * spot_count
 
-fn whole_cake(appetite: Appetite) -> Int { appetite.sum(points => Int(points)) }
-
-// Three times the points by which a slice falls short of an even share, to the cutter.
-fn shortfall(cutter: Appetite, cut: Cut, slice: Slice) -> Int {
-  max(whole_cake(cutter) - 3 * cut.total(slice, cutter), 0)
+// A slice's toppings by the cutter's taste, plus its share of the crown by its width. This counts
+// in eighteenths of a point, so that nothing is rounded.
+fn worth(cutter: Appetite, cut: Cut, slice: Slice) -> Int {
+  spot_count * cut.total(slice, cutter) + crown_points * cut.width(slice)
 }
 
-// Whether the slice gives the cutter less than half of an even share, which is a sixth of the cake.
+// The worth of the three slices together, however they're cut. An even share is a third of it.
+fn whole_cake(cutter: Appetite) -> Int {
+  spot_count * (cutter.sum(points => Int(points)) + crown_points)
+}
+
+// Three times the worth by which a slice falls short of an even share.
+fn shortfall(cutter: Appetite, cut: Cut, slice: Slice) -> Int {
+  max(whole_cake(cutter) - 3 * worth(cutter, cut, slice), 0)
+}
+
+// Whether the slice is worth less than half of an even share, which is a sixth of all three.
 pub spec fn is_suspicious(cutter: Appetite, cut: Cut, slice: Slice) -> Bool {
-  6 * cut.total(slice, cutter) < cutter.sum()
+  6 * worth(cutter, cut, slice)
+    < worth(cutter, cut, :a) + worth(cutter, cut, :b) + worth(cutter, cut, :c)
 }
 
 // Whether some slice looked suspicious, and the bean was in none that did.
@@ -52,9 +62,9 @@ pub fn read_cut(cutter: Appetite, cut: Cut, trust: Trust) -> Belief {
   claim every weight in result.weights { weight > 0 }
 
   (a, b, c) = (shortfall(cutter, cut, :a), shortfall(cutter, cut, :b), shortfall(cutter, cut, :c))
-  scale = max(whole_cake(cutter), a + b + c)
-  if scale == 0 { return Belief.blank() }  // The cutter likes nothing here, so any cut suits them.
+  if a + b + c == 0 { return Belief.blank() }  // Three slices of equal worth say nothing.
 
+  scale = max(whole_cake(cutter), a + b + c)
   spread = (certainty - weight_drawn(a + b + c, scale, trust)) / spot_count
   Belief {
     weights: ring.per_spot(spot => {

@@ -1,4 +1,5 @@
-import ./cake { Probe }
+import ./cake { Probe, Toppings }
+import ./tastes { Tastes }
 
 const plain: Appetite = [1; spot_count]
 const thirds = Cut { a: 0, b: 6, c: 12 }
@@ -26,14 +27,43 @@ test "two slivers share the suspicion" {
   expect chances(read_cut(plain, cut, 90), cut) == [46, 46, 9]
 }
 
-test "a wide slice is suspicious if the cutter dislikes its toppings" {
+test "a slice that the cutter dislikes is only suspicious if it's narrow too" {
   picky: Appetite = ring.per_spot(spot => if spot < 6 { 0 } else { 2 })
-  expect suspicious_slices(picky, thirds) == [:a]
-  expect chances(read_cut(picky, thirds, 90), thirds) == [93, 3, 3]
+  expect suspicious_slices(picky, thirds).is_empty()
+  expect chances(read_cut(picky, thirds, 90), thirds) == [60, 20, 20]
+  expect suspicious_slices(picky, Cut { a: 0, b: 5, c: 12 }) == [:a]
 }
 
-test "a cutter who likes nothing can't be read" {
-  expect read_cut([0; spot_count], sliver, 90) == Belief.blank()
+test "a cutter who likes nothing is read by width alone" {
+  expect read_cut([0; spot_count], thirds, 90) == Belief.blank()
+  expect chances(read_cut([0; spot_count], sliver, 90), sliver) == [76, 11, 13]
+}
+
+// The rule for reading a cut in NOTES.md, worked out in floats. This returns each spot's chance.
+fn plain_reading(cutter: Appetite, cut: Cut, trust: Trust) -> List<F64> {
+  var worths = [0.0; 3]
+  for spot in ring.all_spots {
+    worths[Int(cut.slice_at(spot))] += F64(cutter[spot]) + 5.0 / 3.0
+  }
+
+  even_share = (worths[0] + worths[1] + worths[2]) / 3.0
+  lacks = worths.map(points => max(1.0 - points / even_share, 0.0))
+  drawn = lacks.map(lack => F64(trust) / 100.0 * lack / max(lacks.sum(), 1.0))
+  ring.all_spots.map(spot => {
+    slice = cut.slice_at(spot)
+    drawn[Int(slice)] / F64(cut.width(slice)) + (1.0 - drawn.sum()) / 18.0
+  })
+}
+
+test "every cut is read as the rule says" (tastes: Tastes, toppings: Toppings, trust: Trust) {
+  cutter = tastes.appetite(toppings)
+  for cut in ring.all_cuts() {
+    reading = read_cut(cutter, cut, trust)
+    for spot, chance in plain_reading(cutter, cut, trust) {
+      // Rounding takes under two from each weight, and so under 0.2% from their total.
+      expect (F64(reading.weights[spot]) / F64(reading.total()) - chance).abs() < 0.002
+    }
+  }
 }
 
 test "a guest's own knife overrules the cut" {

@@ -8,7 +8,7 @@ fn players_cut(cut: Cut, bean: Spot) -> Round {
   round.play(scene_with(player), Cake(toppings, bean), edit stubborn, 1)
 }
 
-// To the player, slice A's toppings are worth 0, 6 and 8 points in these cuts, of 26 in all.
+// To the player, slice A's toppings come to 0, 6 and 8 points in these cuts, of 26 in all.
 const sliver = Cut { a: 0, b: 1, c: 9 }
 const lean = Cut { a: 0, b: 5, c: 13 }
 const even = Cut { a: 0, b: 6, c: 13 }
@@ -30,11 +30,11 @@ fn printed_gains(text: Str) -> List<Int> {
 // In these cuts slice A is a sliver with no bean, and slice B, with the bean, is lean too.
 test "a cut that draws more belief to an empty slice isn't said to show the bean" {
   fooled = cake_recap(0, players_cut(Cut { a: 2, b: 3, c: 5 }, 3))
-  expect printed_gains(fooled) == [62 - 6, 21 - 11, 17 - 83]
+  expect printed_gains(fooled) == [53 - 6, 31 - 11, 17 - 83]
   expect fooled.starts_with("Cake 1: your cut pointed the wrong way.")
 
   torn = cake_recap(0, players_cut(Cut { a: 2, b: 3, c: 4 }, 3))
-  expect printed_gains(torn) == [49 - 6, 33 - 6, 18 - 89]
+  expect printed_gains(torn) == [45 - 6, 37 - 6, 18 - 89]
   expect torn.starts_with("Cake 1: your cut pointed two ways.")
 }
 

@@ -43,6 +43,8 @@ pub const help = """
   A cutter has to be happy with any slice. So if one is poor by the cutter's
   own taste, perhaps the bean makes up for it. Or perhaps that's a trick. The
   others read your cuts in the same way, and remember being fooled.
+  A narrow slice looks poorer than a wide one with the same points, since it
+  has less chance of the bean.
 
   In the bean row, ? is where it may be, . where it isn't, and ! where it is.
   Type help to see this again, or quit to go home.

@@ -14,6 +14,8 @@ test "the welcome gives each guest's own tastes" {
     """)
 }
 
+expect help.contains("A narrow slice looks poorer than a wide one with the same points")
+
 test "the order of choosing starts at the cutter's left" {
   expect fresh_cake(scene_with(0)).contains("is Odile, then Marta, then you.")
   expect fresh_cake(scene_with(1)).contains("is Marta, then you, then Odile.")
@@ -30,7 +32,7 @@ test "the knife's report names the spot, and what was felt there" {
 }
 
 test "a slice is pointed out if it's poor by the cutter's taste" {
-  cherries = Cut { a: 0, b: 3, c: 10 }  // Slice A is worth 0 to the player, and 6 to Marta.
+  cherries = Cut { a: 0, b: 3, c: 10 }  // Slice A has 0 points for the player, and 6 for Marta.
   expect cut_cake(scene_with(0), [], cherries).contains("A would be a poor slice for you.")
   expect not cut_cake(scene_with(2), [], cherries).contains("poor slice")
 }
