@@ -29,6 +29,63 @@ pub fn Belief.percent(self, cut: Cut, slice: Slice) -> Int {
   (200 * cut.total(slice, @weights) + @total()) / (2 * @total())
 }
 
+// If the weights in a slice are multiplied by some factor, and no others by less, then its chance
+// doesn't rise.
+pub proof fn grown_least(before: Belief, after: Belief, cut: Cut, slice: Slice, factor: Int) {
+  require factor > 0 and is_grown(before, after, cut, slice, factor)
+  claim cut.total(slice, after.weights) * before.total()
+    <= cut.total(slice, before.weights) * after.total()
+  claim if before.total() > 0 {
+    after.total() > 0 and after.percent(cut, slice) <= before.percent(cut, slice)
+  }
+
+  sums_grow(before, after, cut, slice, factor, spot_count)
+  prove cut.total(slice, after.weights) == factor * cut.total(slice, before.weights)
+  prove after.total() >= factor * before.total()
+  prove cut.total(slice, before.weights) >= 0
+  if before.total() > 0 {
+    rounding_keeps_order(
+      cut.total(slice, after.weights),
+      after.total(),
+      cut.total(slice, before.weights),
+      before.total(),
+    )
+  }
+}
+
+proof fn rounding_keeps_order(part: Int, whole: Int, other: Int, others_whole: Int) {
+  require part >= 0 and other >= 0 and whole > 0 and others_whole > 0
+  require part * others_whole <= other * whole
+  claim (200 * part + whole) / (2 * whole) <= (200 * other + others_whole) / (2 * others_whole)
+
+  spec percent = (200 * part + whole) / (2 * whole)
+  prove (2 * percent - 1) * whole <= 200 * part
+  prove (2 * percent - 1) * whole * others_whole <= 200 * other * whole
+  prove (2 * percent - 1) * others_whole <= 200 * other
+}
+
+spec fn is_grown(before: Belief, after: Belief, cut: Cut, slice: Slice, factor: Int) -> Bool {
+  every spot in 0..spot_count {
+    (now, grown) = (after.weights[spot], factor * before.weights[spot])
+    if ring.covers(cut, slice, spot) { now == grown } else { now >= grown }
+  }
+}
+
+// What's true of each spot is true of the sums over the first `count`.
+proof fn sums_grow(before: Belief, after: Belief, cut: Cut, slice: Slice, factor: Int, count: Int) {
+  require 0 <= count <= spot_count and is_grown(before, after, cut, slice, factor)
+  claim after.weights[..count].sum(weight => Int(weight))
+    >= factor * before.weights[..count].sum(weight => Int(weight))
+  claim range_list(0, count).sum(spot => {
+    if ring.covers(cut, slice, spot) { Int(after.weights[spot]) } else { 0 }
+  })
+    == factor * range_list(0, count).sum(spot => {
+      if ring.covers(cut, slice, spot) { Int(before.weights[spot]) } else { 0 }
+    })
+
+  if count > 0 { sums_grow(before, after, cut, slice, factor, count - 1) }
+}
+
 // The points that a guest expects from a slice, times the belief's total weight.
 pub fn Belief.worth(self, appetite: Appetite, cut: Cut, slice: Slice) -> Int {
   claim result == expected_points(self, appetite, cut, slice)

@@ -1,4 +1,4 @@
-import ./cake { Probe, Toppings }
+import ./cake { Toppings }
 import ./tastes { Tastes }
 
 const plain: Appetite = [1; spot_count]

@@ -82,6 +82,19 @@ pub fn Scene.naive_pick(self, seat: Seat, probes: [Probe], cut: Cut, left: [Slic
   Belief.blank().given(probes).favorite(@appetite(seat), cut, left)
 }
 
+// A cut into three slices of equal worth changes nobody's chances, and nobody's pick.
+pub proof fn even_cut_sways_nobody(
+  scene: Scene,
+  seat: Seat,
+  probes: [Probe],
+  cut: Cut,
+  left: [Slice],
+) {
+  require not left.is_empty() and reading.is_even(scene.appetite(scene.cutter), cut)
+  claim scene.belief(seat, probes, cut) == Belief.blank().given(probes)
+  claim scene.pick(seat, probes, cut, left) == scene.naive_pick(seat, probes, cut, left)
+}
+
 pub fn slices_left(taken: [Slice]) -> List<Slice> {
   claim every slice: Slice { result.has(slice) != taken.has(slice) }
 
