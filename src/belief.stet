@@ -40,9 +40,7 @@ pub proof fn grown_least(before: Belief, after: Belief, cut: Cut, slice: Slice, 
   }
 
   sums_grow(before, after, cut, slice, factor, spot_count)
-  prove cut.total(slice, after.weights) == factor * cut.total(slice, before.weights)
   prove after.total() >= factor * before.total()
-  prove cut.total(slice, before.weights) >= 0
   if before.total() > 0 {
     rounding_keeps_order(
       cut.total(slice, after.weights),
@@ -53,15 +51,14 @@ pub proof fn grown_least(before: Belief, after: Belief, cut: Cut, slice: Slice, 
   }
 }
 
+// Of two fractions, the smaller never rounds to the larger percent.
 proof fn rounding_keeps_order(part: Int, whole: Int, other: Int, others_whole: Int) {
   require part >= 0 and other >= 0 and whole > 0 and others_whole > 0
   require part * others_whole <= other * whole
   claim (200 * part + whole) / (2 * whole) <= (200 * other + others_whole) / (2 * others_whole)
 
   spec percent = (200 * part + whole) / (2 * whole)
-  prove (2 * percent - 1) * whole <= 200 * part
   prove (2 * percent - 1) * whole * others_whole <= 200 * other * whole
-  prove (2 * percent - 1) * others_whole <= 200 * other
 }
 
 spec fn is_grown(before: Belief, after: Belief, cut: Cut, slice: Slice, factor: Int) -> Bool {

@@ -126,7 +126,6 @@ pub proof fn fair_slice_gains_nothing(
   claim if before.total() > 0 { after.percent(cut, slice) <= before.percent(cut, slice) }
 
   spec least = Int(read_cut(cutter, cut, trust).weights[cut.start(slice)])
-  prove cut.slice_at(cut.start(slice)) == slice
   belief.grown_least(before, after, cut, slice, least)
 }
 
