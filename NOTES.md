@@ -22,6 +22,7 @@ None.
 - `--cakes` has to be a multiple of three, since the cutter is at a disadvantage.
 - A slice's worth is its toppings by the cutter's taste, plus 5/3 of a point a spot, unrounded, which is its share of the crown's 30. Nobody's probes come into it. An even share is a third of the three slices' worth.
 - A slice draws the reader's trust, times the fraction of an even share that its worth lacks. Fractions that add up to more than one are scaled down to one. What a slice draws is spread over its spots, the rest is spread over the ring, and the reader's own probes then rule spots out. The choosers, a computer cutter who foresees their picks, and the recap's onlooker all read a cut this way.
+- Belief is kept in whole 18,000ths, so a printed chance can be one point off the exact one.
 - Computer guests learn nothing about the bean from others' picks.
 - A slice that's worth under half of an even share is suspicious, and the game points it out. If the bean was in such a slice, trust in that cutter rises halfway to 90%. If it was elsewhere, trust halves.
 - A computer guest who values two slices equally takes the earlier letter.

@@ -2,7 +2,7 @@
 
 A cut-and-choose game for the terminal. You and two computer guests share ring cakes, each with a hidden bean. Everyone probes a few spots in private, one of you cuts three slices, and the cutter chooses last. You score your slice's toppings by your own taste, and 30 more if it holds the bean.
 
-A cutter has to be happy with any slice, so a poor one suggests that the bean is in it, unless it's a trick. The computer guests read your cuts that way, cut decoys of their own, and remember being fooled. At the end you see the scores, and what each cut gave away.
+A cutter has to be happy with any slice, so a poor one suggests that the bean is in it, unless it's a trick. Width counts too: a slice is worth its toppings by the cutter's taste, plus its share of the crown by its width. The computer guests read your cuts that way, cut decoys of their own, and remember being fooled. At the end you see the scores, and what each cut gave away.
 
 ## Playing
 
@@ -26,7 +26,8 @@ Each rule is followed by where its proof stops.
 - **The slices.** The three slices cover the whole cake, and no two overlap. Everyone gets a different one, which is the one that was chosen in their turn. Choosing starts at the cutter's left, and the cutter is last.
 - **The crown.** Exactly one slice holds the bean, and the guest who gets it is the one who's crowned.
 - **The bean.** In every cake of a party, the bean is found where that cake was baked with it, and every probe felt it truthfully. That baking can put it in any spot is only tested.
-- **A computer guest's pick.** No computer guest passes over a slice that it expects more points from, by its own tastes and beliefs. Those beliefs come from its own probes, and from reading the cut with its own trust in the cutter. No cut, however misleading, makes it rule out a spot that its probes allow, or believe in one that they don't. Which way a cut shifts belief, and how far, is only tested.
+- **A computer guest's pick.** No computer guest passes over a slice that it expects more points from, by its own tastes and beliefs. Those beliefs come from its own probes, and from reading the cut with its own trust in the cutter. No cut, however misleading, makes it rule out a spot that its probes allow, or believe in one that they don't.
+- **Reading a cut.** Whatever a reader has felt, and however much they trust the cutter, a cut never raises their chance for a slice that's worth an even share or more. A cut into three slices of equal worth changes nobody's chances, and no computer guest's pick. A slice counts as suspicious just when it's worth under half of an even share. That a poor slice does draw belief, and how much, is only tested.
 - **Trust.** However long the party, each seat acts on its own trust in the cutter, which has moved by the rule in NOTES.md once for each of that cutter's earlier cuts, and for nobody else's. It never falls below where it started unless that cutter has cut a suspicious slice with the bean elsewhere, which an honest cutter can do too. Where it starts is only tested.
 - **Computer guests don't peek.** To probe, cut or pick, a computer guest is handed no probes but its own, and otherwise only what the table can see, and dice that nobody else's probes can affect. What it decides is what's played, with no second try. The dice come from the same seed as the cake, and that they give nothing away about the bean is only tested.
 - **Nor does the player.** While a cake is played, the only probes that reach the player are real ones, at spots that they asked for.
@@ -34,6 +35,7 @@ Each rule is followed by where its proof stops.
 - **Tricks.** A computer cutter who has felt only crumbs plans no trick, and never plans a decoy at a spot where its probes allow the bean. That the cut fits the plan is only tested.
 - **Scores.** A guest scores their own slice's toppings by their own taste, and the crown's points if it holds the bean. Scores add up from cake to cake, and the winners are just those with the best score.
 - **The recap's verdicts.** A cut is only said to hint at the bean, or to give it away, if the bean's slice gained more of the onlooker's belief than any other. It's only said to point the wrong way if an empty slice gained more. Working out those gains, and how big they have to be, is only tested.
+- **What would have happened.** The replay in which nobody reads the cut never gives one slice to two guests. If the player chose first, that pick stands, and each computer guest picks from what would be left, by their own probes and tastes. That the recap's sentences report that replay is only tested.
 
 The proofs stop short of the text on the screen, and they don't say that a cake is ever finished, or that the game can't crash. They rely on a lookup of a guest's liking for a topping, which is only tested.
 
