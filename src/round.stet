@@ -1,5 +1,4 @@
 // One cake, from the first probe to the crown.
-import arrays
 import random { Rng }
 import ./belief { expected_points }
 import ./cake { Cake, Probe }
@@ -263,8 +262,8 @@ pub fn Round.unread_slices(self) -> [Slice; seat_count] {
   order = @scene.order()
   first = @unread_pick(order[0], [])
   second = @unread_pick(order[1], [first])
-  third = @unread_pick(order[2], [first, second])
-  arrays.map(guests.seats, seat => [first, second, third][@turn_of(seat)])
+  picks = [first, second, @unread_pick(order[2], [first, second])]
+  [picks[@turn_of(0)], picks[@turn_of(1)], picks[@turn_of(2)]]
 }
 
 fn Round.unread_pick(self, seat: Seat, taken: [Slice]) -> Slice {
