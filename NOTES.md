@@ -12,6 +12,9 @@ None.
 6. Nobody peeks: a guest acts only on their own probes and on what the whole table can see.
 7. What the recap says would have happened could all have happened together: it never gives one slice to two guests.
 8. Reading a cut never raises anyone's chance for a slice that's worth an even share or more. A cut into three slices of equal worth changes nobody's mind.
+9. A forecast doesn't peek. It's the same wherever the bean really is, among the spots that the player's probes allow, and whatever the guests really felt.
+10. What then happens was never forecast at 0%.
+11. Thinking changes nothing that anyone does or scores.
 
 ## Other rules
 - The cake has 18 spots. The cutter probes up to four and the others up to two, and a guest stops once they know where the bean is.
@@ -30,8 +33,15 @@ None.
 - The recap judges a cut by how it would move an onlooker who has no probes, and trusts it 80%. A cut "hinted at the bean" if it added 10 points to the chance of the bean's slice, and "gave the bean away" at 25, provided that no empty slice gained as much. If one did, it "pointed two ways", or "the wrong way" if that slice gained 20 more. Below 10, it "pointed the wrong way" if an empty slice gained 20, and otherwise "gave little away".
 - What the recap says would have happened comes from one replay of the picks, in order, in which no computer guest reads the cut. They keep their probes, tastes and rule for ties, and if the player chose before them, that pick stands.
 - If the player cut, and the first chooser was talked round, the recap says what the second would have taken "had nobody read the cut", and what that would have left the player. It does so even if that guest had found the bean, or would have ended with the same slice.
+- In each cake that the player cuts, they're told each guest's trust in them once, just before the first question about the cut. If that cake moves either one's trust, both are told again after its scores.
+- A computer guest probes a spot that leaves the fewest possible spots at worst, and each such spot is equally likely.
+- `think` forecasts the last cut that the player tried, and a cut that's refused doesn't count as tried. At any other question it says when it can be used, and asks again. It uses up no probe.
+- A forecast is exact. Each spot that the player's probes allow is equally likely to hold the bean. Given that spot, each guest has probed in their usual way, independently of the other, and then picks just as they really would. The expected points include the crown.
+- Only if the cut has a suspicious slice does a forecast give the chance that they'll feel fooled, which is that the bean is in no suspicious slice.
+- A forecast's chances are rounded to whole percents, and its points to one decimal, halves up. Only the impossible is 0% and only the certain is 100%. Any other chance that would round to those is `<1%` or `>99%`.
+- For each cake that the player cut, the recap says what they could expect from that cut and from the best of all 816, by the probes and the trust that they had then. Ties go to the lowest first spot, then the second, then the third. If no cut beats theirs, it says so. Cuts are compared unrounded, so a better one can show the same points.
 - Guests who tie for the best score share the win.
-- Answers may be in either case, and commas count as spaces. `h` or `?` is short for `help`, and `s` for `serve`.
+- Answers may be in either case, and commas count as spaces. `h` or `?` is short for `help`, `s` for `serve`, and `t` for `think`.
 - `q` alone prints "Type quit to go home." and asks the same question again. It uses up no probe, and a cut that was being tried can still be served.
 - Quitting, or the end of the input, shows the recap of the finished cakes, names no winner and exits with 0. If the input can't be read, the game says why and exits with 1, with no recap.
 - A seed fixes the guests and the cakes. With the same answers, it repeats the whole party.
