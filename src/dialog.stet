@@ -51,6 +51,7 @@ pub Dialog is Player {
   fn cut(edit self, scene: Scene, probes: [Probe]) -> Cut fails WentHome | io.Error {
     var tried: Cut? = none
     Console.print("\n{board.strip(scene, probes, none)}\n")
+    Console.print(story.trust_before_cut(scene))
     loop {
       typed = @ask(
         if tried is none {

@@ -8,6 +8,9 @@ pub type Seat = Int where 0 <= it < seat_count
 pub const seats: [Seat; seat_count] = [0, 1, 2]
 pub const player: Seat = 0
 
+// The computer guests' seats, in the order that they choose when the player cuts.
+pub const rival_seats: [Seat; 2] = [1, 2]
+
 // A computer guest. `trust` is what they give a cutter at first. When they cut, and have felt the
 // bean, they think of a decoy or of a poker face that percent of the time.
 pub table Character | title: Str | trust: Trust | decoys: Int | poker_faces: Int {

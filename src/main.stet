@@ -49,6 +49,7 @@ fn play(edit party: Party, cakes: Cakes) {
     Console.print(story.heading(party, cakes))
     served = party.serve(edit dialog)
     Console.print(story.crowning(party, served))
+    if story.trust_moved(party, served) is some(line) { Console.print("\n{line}") }
   }
 }
 

@@ -200,8 +200,12 @@ test "a player who knows the seed finds every bean, and it's still there at the 
   })
 }
 
+// Gets through two cakes that others cut, whatever the seed. Where it takes fewer answers, the
+// spare ones are refused.
+const others_cakes = "3\n8\na\nb\n3\n8\na\nb\n"
+
 // Gets through the first two cakes and the third one's probes, whatever the seed.
-const up_to_own_cut = "3\n8\na\nb\n3\n8\na\nb\n3\n8\n12\n16\n"
+const up_to_own_cut = "{others_cakes}3\n8\n12\n16\n"
 
 // What's printed from the third cake on, less the recap of the other two, with single spaces
 // between its words.
@@ -287,5 +291,49 @@ test "three slices of equal worth move nobody's chances" with scenarios {
     for index, word in words {
       if word == "->" { expect words[index - 1] == words[index + 1] }
     }
+  })
+}
+
+// What's printed from the third cake on, when the player gives these answers in it.
+fn from_third_cake(seed: Int, input: Str, cakes: Int = 3) -> Text {
+  result = run_command("--cakes {cakes} --seed {seed}", input: "{others_cakes}{input}")
+  expect (result.exit_code, result.stderr) == (0, "")
+  (_, some(text)) = result.stdout.cut_text("=== Cake 3 of") else panic("it was reached")
+  text
+}
+
+const first_cut_question = "> Where does each slice start? Type three spots, such as 1 7 13.\n"
+
+test "the player is told the guests' trust once before cutting, and again if it moves"
+    with scenarios {
+  with_game(() => {
+    text = from_third_cake(4, "1\n4\n7\n10\nhelp\n1 1 1\n1 7 13\n1 5 9\nserve\n")
+    expect text.contains("\nFelix trusts your cuts 75%, and Anton 80%.\n{first_cut_question}")
+    expect text.count("trusts your cuts") == 2
+
+    (_, some(after_scores)) = text.cut_text("score so far\n") else panic("it was served")
+    expect after_scores.lines()[3..5] == ["", "Felix now trusts your cuts 83%, and Anton 85%."]
+  })
+}
+
+test "both guests' trust is told if only one's moves" with scenarios {
+  with_game(() => {
+    text = from_third_cake(2, "7\n1 7 10\nserve\n")
+    expect text.contains("Odile trusts your cuts 90%, and Anton 80%.")
+    expect text.contains("Odile now trusts your cuts 90%, and Anton 85%.")
+  })
+}
+
+const tricky_then_plain = "2\n1 8 17\nserve\n{others_cakes}1\n1 7 13\nserve\n"
+
+test "trust carries over, and isn't told after a cake that leaves it alone" with scenarios {
+  with_game(() => {
+    text = from_third_cake(4, tricky_then_plain, cakes: 6)
+    expect text.contains("Scores after 6 cakes")
+    expect text.lines().filter(line => line.contains("trusts your cuts")) == [
+      "Felix trusts your cuts 75%, and Anton 80%.",
+      "Felix now trusts your cuts 37%, and Anton 40%.",
+      "Felix trusts your cuts 37%, and Anton 40%.",
+    ]
   })
 }

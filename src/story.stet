@@ -1,9 +1,9 @@
 // What the player reads as the party goes on.
 import ./board { name, number }
 import ./cake { Probe, Topping }
-import ./guests { Guests, Seat, manner, player, seats }
+import ./guests { Guests, Seat, manner, player, rival_seats, seats }
 import ./party { Party }
-import ./reading
+import ./reading { Trust }
 import ./ring { Cut, Slice }
 import ./round { Round }
 import ./scene { Scene, chooser_probes, cutter_probes }
@@ -90,6 +90,26 @@ pub fn felt(probes: [Probe]) -> Text {
 
   spots = board.row("spot", none, spot => "{number(spot)}")
   "{feeling}{deduction}\n{spots}\n{board.bean_row(probes, none)}"
+}
+
+// How far each guest trusts the player's cuts.
+fn trust_line(guests: Guests, verb: Str, trust: fn(Seat) -> Trust) -> Text {
+  [first, second] = rival_seats
+  "{name(guests, first)} {verb} your cuts {trust(first)}%, "
+    + "and {name(guests, second)} {trust(second)}%."
+}
+
+pub fn trust_before_cut(scene: Scene) -> Text {
+  require scene.cutter == player
+
+  trust_line(scene.guests, "trusts", seat => scene.trust[seat])
+}
+
+// Returns none unless the player cut the cake that was just served, and it moved someone's trust.
+pub fn trust_moved(party: Party, served: Round) -> Text? {
+  if served.scene.cutter != player { return none }
+  if rival_seats.all(seat => party.trust(seat, player) == served.scene.trust[seat]) { return none }
+  trust_line(party.guests, "now trusts", seat => party.trust(seat, player))
 }
 
 pub fn cut_cake(scene: Scene, probes: [Probe], cut: Cut) -> Text {
