@@ -84,6 +84,13 @@ pub fn next_probe(probes: [Probe], edit rng: Rng) -> Spot {
   spots.min_by(spot => most_left(possible, spot)) else panic("the ring has spots")
 }
 
+// All the spots that `next_probe` may choose, each of which is equally likely.
+pub fn best_probes(probes: [Probe]) -> List<Spot> {
+  possible = possible_spots(probes)
+  fewest = ring.all_spots.map(spot => most_left(possible, spot)).min()
+  ring.all_spots.filter(spot => most_left(possible, spot) == fewest)
+}
+
 fn most_left(possible: [Spot], spot: Spot) -> Int {
   var most = 0
   for felt in Feel.all {

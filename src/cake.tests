@@ -3,6 +3,9 @@ expect possible_spots([Probe { spot: 17, felt: :bump }]) == [0, 16]
 expect located([Probe { spot: 17, felt: :bump }]) is none
 expect located([Probe { spot: 17, felt: :bump }, Probe { spot: 2, felt: :crumbs }]) is none
 expect located([Probe { spot: 17, felt: :bump }, Probe { spot: 1, felt: :crumbs }]) == 16
+expect best_probes([]) == ring.all_spots
+expect best_probes([Probe { spot: 17, felt: :bump }]) == [0, 1, 15, 16]
+expect best_probes([Probe { spot: 17, felt: :crumbs }]) == ring.all_spots[2..15]
 
 test "every cake has four to six spots of each topping" (seed: Int) {
   var rng = random.new(seed)
@@ -28,4 +31,15 @@ test "a computer guest's second probe covers new ground" (seed: Int, spot: Spot)
   first = Probe { spot, felt: :crumbs }
   second = Probe { spot: next_probe([first], edit rng), felt: :crumbs }
   expect possible_spots([first, second]).size == spot_count - 6
+}
+
+test "a computer guest tries each of the best probes about as often, and no other" {
+  probes: List<Probe> =
+    each([], [Probe { spot: 4, felt: :bump }], [Probe { spot: 17, felt: :crumbs }])
+  best = best_probes(probes)
+  var rng = random.new(1), tries = [0; spot_count]
+  for _ in 0..400 * best.size { tries[next_probe(probes, edit rng)] += 1 }
+  for spot in ring.all_spots {
+    expect if best.has(spot) { 320 < tries[spot] < 480 } else { tries[spot] == 0 }
+  }
 }
