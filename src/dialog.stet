@@ -3,11 +3,13 @@ import io
 import ./answers
 import ./board
 import ./cake { Probe }
+import ./forecast { Forecast }
 import ./guests
 import ./ring { Cut, Slice, Spot, spot_count }
 import ./round { Event, Player }
 import ./scene { Scene }
 import ./story
+import ./thinking
 
 // The player typed quit, or the input ended.
 pub data WentHome {}
@@ -16,8 +18,9 @@ pub type Dialog { input: io.Reader }
 
 pub fn Dialog.new() -> Dialog { Dialog { input: io.stdin() } }
 
-// Returns the words of the first answer that isn't about help or quitting.
-fn Dialog.ask(edit self, question: Str) -> List<Text> {
+// Returns the words of the first answer that isn't about help, thinking or quitting. `forecast` is
+// for the cut that the player is trying, if there is one.
+fn Dialog.ask(edit self, question: Str, forecast: Forecast? = none) -> List<Text> {
   loop {
     Console.print("> {question}")
     line = @input.read_line() else fail WentHome {}
@@ -26,6 +29,10 @@ fn Dialog.ask(edit self, question: Str) -> List<Text> {
       ["quit"] => fail WentHome {}
       ["q"] => Console.print("Type quit to go home.")  // It's next to `a`, so it may be a slip.
       ["help" | "h" | "?"] => Console.print("\n{story.help}\n")
+      ["think" | "t"] => Console.print(
+        forecast.map(made => thinking.report(made))
+          else "You can think over a cut of your own, once you've tried one."
+      )
       else => return typed
     }
   }
@@ -53,13 +60,11 @@ pub Dialog is Player {
     Console.print("\n{board.strip(scene, probes, none)}\n")
     Console.print(story.trust_before_cut(scene))
     loop {
-      typed = @ask(
-        if tried is none {
-          "Where does each slice start? Type three spots, such as 1 7 13."
-        } else {
-          "Type serve, or try three other spots."
-        }
-      )
+      typed = if tried is some(cut) {
+        @ask("Type serve or think, or try three other spots.", Forecast(scene, probes, cut))
+      } else {
+        @ask("Where does each slice start? Type three spots, such as 1 7 13.")
+      }
 
       if typed is ["serve" | "s"] and tried is some(cut) { return cut }
       if answers.cut(typed) is some(cut) {

@@ -337,3 +337,121 @@ test "trust carries over, and isn't told after a cake that leaves it alone" with
     ]
   })
 }
+
+const next_cut_question = "> Type serve or think, or try three other spots.\n"
+const think_hint = "You can think over a cut of your own, once you've tried one.\n"
+
+// Each forecast in the text, up to the question that follows it, with single spaces between its
+// words.
+fn forecasts(text: Str) -> List<Text> {
+  text.split_text("chance of getting")
+    .list()[1..]
+    .map(rest => { rest.cut_text(next_cut_question).0.words().list().join(" ") })
+}
+
+test "think prints a forecast for the cut that was tried, and asks again" with scenarios {
+  with_game(() => {
+    text = from_third_cake(4, "1\n4\n7\n10\n1 5 9\nthink\nserve\n")
+    forecast = """
+        chance of getting    A    B    C
+        Felix              73%   0%  27%
+        Anton              23%   4%  73%
+        You                 4%  96%   0%
+      You can expect 9.7 points. Your chance of the crown is <1%.
+      The chance that they'll feel fooled is 50%.
+      """
+
+    expect text.contains(
+      "{next_cut_question}\n{forecast}\n\n{next_cut_question}Felix takes A.\nAnton takes C.\n"
+    )
+  })
+}
+
+test "each cut gets its own forecast, and only a suspicious one can fool anyone" with scenarios {
+  with_game(() => {
+    text = from_third_cake(4, "1\n4\n7\n10\n1 7 13\n T \n14 3 5\nthink\nserve\n")
+    expect forecasts(text) == [
+      "A B C Felix 67% 0% 33% Anton 20% 25% 55% You 13% 75% 12% "
+        + "You can expect 14.3 points. Your chance of the crown is 4%.",
+      "A B C Felix 55% 1% 44% Anton 24% 56% 20% You 21% 43% 36% "
+        + "You can expect 22.8 points. Your chance of the crown is 36%. "
+        + "The chance that they'll feel fooled is 100%.",
+    ]
+
+    expect text.contains("Felix now trusts your cuts 37%, and Anton 40%.")
+  })
+}
+
+test "a forecast tells the unlikely from the impossible" with scenarios {
+  with_game(() => {
+    expect forecasts(from_third_cake(4, "2\n1 5 9\nthink\n")) == [
+      "A B C Felix 96% 0% 4% Anton 4% <1% 96% You <1% >99% 0% "
+        + "You can expect 10.0 points. Your chance of the crown is <1%. "
+        + "The chance that they'll feel fooled is 0%.",
+    ]
+  })
+}
+
+test "a player who has felt only crumbs gets a forecast too" with scenarios {
+  with_game(() => {
+    expect forecasts(from_third_cake(4, "5\n8\n13\n18\n1 5 9\nthink\n")) == [
+      "A B C Felix 59% 0% 41% Anton 35% 6% 59% You 6% 94% <1% "
+        + "You can expect 9.7 points. Your chance of the crown is <1%. "
+        + "The chance that they'll feel fooled is 67%.",
+    ]
+  })
+}
+
+test "a forecast can be certain" with scenarios {
+  with_game(() => {
+    expect forecasts(from_third_cake(2, "7\n1 7 10\nthink\n")) == [
+      "A B C Odile 0% 85% 15% Anton 0% 15% 85% You 100% 0% 0% "
+        + "You can expect 12.0 points. Your chance of the crown is 0%. "
+        + "The chance that they'll feel fooled is 0%.",
+    ]
+  })
+}
+
+test "a cut that's refused leaves the last one to think over" with scenarios {
+  with_game(() => {
+    text = from_third_cake(21, "7\n1 6 11\n1 6 6\nthink\nthink\nserve\n")
+    forecast = "A B C Odile 14% 28% 58% Anton 10% 61% 29% You 76% 11% 13% "
+      + "You can expect 13.7 points. Your chance of the crown is 11%."
+    expect forecasts(text) == [forecast, forecast]
+    expect text.count("A cut is three different numbers from 1 to 18.") == 1
+    expect text.contains("Odile takes C.\nAnton takes B.\n")
+  })
+}
+
+test "at any other question, think says when it can be used, and asks again" with scenarios {
+  with_game(() => {
+    input = "think\n3\n8\nthink\na\nb\n3\n8\na\nb\nt\n7\nthink\n"
+    text = run_command("--cakes 3 --seed 21", input: input).stdout
+    lines = text.lines().map(line => "{line}\n")
+    var questions = List<Text>()
+    for index, line in lines {
+      if line != think_hint { continue }
+      expect lines[index + 1] == lines[index - 1]
+      questions.push(lines[index - 1].first_bytes(14))
+    }
+
+    expect questions == ["> Probe 1 of 2", "> Which slice ", "> Probe 1 of 4", "> Where does e"]
+    expect text.count("trusts your cuts") == 1
+  })
+}
+
+test "thinking before every answer changes nothing else in any party" (seed: Int) with scenarios {
+  with_game(() => {
+    (command, input) = ("--cakes 6 --seed={seed}", any_answer.repeat(18))
+    text = run_command(command, input: input.replace("\n", "\nthink\n")).stdout
+    expect forecasts(text).size == 2
+    expect text.lines().all(line => line.size < 80)
+
+    // Leaves out each question that was answered with think, along with the reply.
+    replies = text.split_text("\n> ").filter(reply => {
+      not reply.ends_with(think_hint.trim_end()) and not reply.contains("chance of getting")
+    })
+
+    expect replies.join("\n> ") == run_command(command, input: input).stdout
+  })
+}

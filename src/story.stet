@@ -46,6 +46,9 @@ pub const help = """
   A narrow slice looks poorer than a wide one with the same points, since it
   has less chance of the bean.
 
+  Once you've tried a cut of your own, type think to see who is likely to get
+  each slice, and what you'd score on average. It costs nothing.
+
   In the bean row, ? is where it may be, . where it isn't, and ! where it is.
   Type help to see this again, or quit to go home.
   """

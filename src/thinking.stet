@@ -1,0 +1,42 @@
+// A forecast, as the player reads it.
+import ./board { name }
+import ./forecast { Forecast, Fraction }
+import ./ring { Slice }
+
+// How many `parts`-ths the fraction comes to, with halves rounded up.
+fn rounded(fraction: Fraction, parts: Int) -> Int {
+  require fraction.part >= 0 and fraction.whole > 0
+
+  (2 * parts * fraction.part + fraction.whole) / (2 * fraction.whole)
+}
+
+fn percent(chance: Fraction) -> Text {
+  match rounded(chance, 100) {
+    0 if chance.part > 0 => "<1%"
+    100 if chance.part < chance.whole => ">99%"
+    number => "{number}%"
+  }
+}
+
+pub fn points(expected: Fraction) -> Text {
+  tenths = rounded(expected, 10)
+  "{tenths / 10}.{tenths % 10}"
+}
+
+pub fn report(forecast: Forecast) -> Text {
+  var rows: List<List<Text>> = [["chance of getting"]]
+  for slice in Slice.all { rows[0].push(slice.letter) }
+  for seat in forecast.scene.order() {
+    chances = Slice.all.map(slice => percent(forecast.chance_of_slice(seat, slice)))
+    rows.push([name(forecast.scene.guests, seat)] + chances)
+  }
+
+  var text = "\n{board.indented_table(rows, [:left, :right, :right, :right])}\n"
+  text.add("You can expect {points(forecast.points())} points. ")
+  text.add("Your chance of the crown is {percent(forecast.chance_of_crown())}.\n")
+  if forecast.chance_of_fooling() is some(chance) {
+    text.add("The chance that they'll feel fooled is {percent(chance)}.\n")
+  }
+
+  text
+}
