@@ -126,9 +126,16 @@ pub fn Belief.favorite(self, appetite: Appetite, cut: Cut, left: [Slice]) -> Sli
     expected_points(self, appetite, cut, other) <= expected_points(self, appetite, cut, result)
   }
 
+  best_of([@worth(appetite, cut, :a), @worth(appetite, cut, :b), @worth(appetite, cut, :c)], left)
+}
+
+// The same, for a guest who has already worked out each slice's worth.
+pub fn best_of(worths: [Int; 3], left: [Slice]) -> Slice {
+  require not left.is_empty()
+
   var best = left[0]
   for slice in left {
-    if @worth(appetite, cut, slice) > @worth(appetite, cut, best) { best = slice }
+    if worths[Int(slice)] > worths[Int(best)] { best = slice }
   }
 
   best

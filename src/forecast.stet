@@ -2,12 +2,12 @@
 //
 // A forecast is made from a scene and the player's own probes, so it can't peek. It counts equally
 // likely ways in whole numbers, so it's exact.
-import ./belief { Belief }
+import ./belief
 import ./cake { Probe }
 import ./findings
 import ./guests { Seat, player, seat_count }
 import ./reading
-import ./ring { Cut, Slice, Spot, spot_count }
+import ./ring { Cut, Slice, Spot, per_slice, spot_count }
 import ./scene { Scene, slices_left }
 import ./tastes { crown_points }
 
@@ -22,11 +22,12 @@ pub fn Forecast.new(scene: Scene, probes: [Probe], cut: Cut) -> Forecast {
   require scene.cutter == player
 
   beans = cake.possible_spots(probes)
-  firsts = pick_ways(scene, 1, cut, Slice.all)
+  firsts = pick_ways(worths_by_finding(scene, 1, cut), Slice.all)
+  seconds_worths = worths_by_finding(scene, 2, cut)
   var outcomes = List<Outcome>()
   for first in Slice.all {
     left = slices_left([first])
-    seconds = pick_ways(scene, 2, cut, left)
+    seconds = pick_ways(seconds_worths, left)
     for second in left {
       slices = [slices_left([first, second])[0], first, second]
       for bean in beans {
@@ -40,16 +41,26 @@ pub fn Forecast.new(scene: Scene, probes: [Probe], cut: Cut) -> Forecast {
   Forecast { scene, cut, outcomes }
 }
 
+// What each slice would be worth to a guest after each of the findings, as `Belief.worth` gives it.
+// The recap does this for every cut, so the work that findings share is done just once.
+fn worths_by_finding(scene: Scene, seat: Seat, cut: Cut) -> List<[Int; 3]> {
+  unprobed = scene.belief(seat, [], cut)
+  eaten = per_slice(slice => scene.topping_points(seat, cut, slice))
+  findings.all.map(finding => {
+    held = cut.totals_among(finding.possible, unprobed.weights)
+    total = held[0] + held[1] + held[2]
+    per_slice(slice => eaten[Int(slice)] * total + crown_points * held[Int(slice)])
+  })
+}
+
 // For each slice, and each spot that the bean may be at, how many of the ways that a guest's turn
 // with the knife can go lead them to pick that slice.
-fn pick_ways(scene: Scene, seat: Seat, cut: Cut, left: [Slice]) -> [[Int; spot_count]; 3] {
-  unprobed = scene.belief(seat, [], cut)
+fn pick_ways(worths: [[Int; 3]], left: [Slice]) -> [[Int; spot_count]; 3] {
   var ways = [[0; spot_count]; 3]
-  for finding in findings.all {
-    weights = ring.per_spot(spot => if finding.possible[spot] { unprobed.weights[spot] } else { 0 })
-    pick = Belief { weights }.favorite(scene.appetite(seat), cut, left)
+  for index, finding in findings.all {
+    edit row = ways[Int(belief.best_of(worths[index], left))]
     for bean in 0..spot_count {
-      if finding.possible[bean] { ways[Int(pick)][bean] += finding.ways }
+      row[bean] += if finding.possible[bean] { finding.ways } else { 0 }
     }
   }
 
@@ -87,4 +98,22 @@ pub fn Forecast.points(self) -> Fraction {
   })
 
   Fraction { part: toppings + crown_points * @chance_of_crown().part, whole: @all_ways() }
+}
+
+// Of these cuts, the first from which the player can expect the most points.
+pub fn best(scene: Scene, probes: [Probe], cuts: [Cut]) -> Forecast {
+  require scene.cutter == player and not cuts.is_empty()
+
+  var best = Forecast(scene, probes, cuts[0])
+  for cut in cuts[1..] {
+    other = Forecast(scene, probes, cut)
+    if other.beats(best) { best = other }
+  }
+
+  best
+}
+
+pub fn Forecast.beats(self, other: Forecast) -> Bool {
+  (mine, theirs) = (@points(), other.points())
+  mine.part * theirs.whole > theirs.part * mine.whole
 }

@@ -124,3 +124,16 @@ test "over many real cakes, each seat gets each slice about as often as was fore
     }
   }
 }
+
+test "the best cut has the most points, and then the lowest spots" {
+  (scene, baked) = dealt(each(0..4), [80, 90, 37])
+  probes = [baked.probe(0), baked.probe(5)]
+  ranked = ring.all_cuts().map(cut => {
+    points = Forecast(scene, probes, cut).points()
+    (-F64(points.part) / F64(points.whole), cut.a, cut.b, cut.c)
+  })
+
+  chosen = best(scene, probes, ring.all_cuts()).cut
+  (_, a, b, c) = ranked.sorted()[0]
+  expect chosen == Cut { a, b, c }
+}

@@ -111,8 +111,8 @@ test "the party ends with what each cut gave away, and the scores" with scenario
     expect text.ends_with("""
       Cake 3: your cut pointed the wrong way.
         You had found the bean. The cut talked Felix out of B and into A. Had nobody
-        read the cut, Anton would have taken C, leaving you A. The crown went to
-        you.
+        read the cut, Anton would have taken C, leaving you A. You could expect 24.5
+        points from this cut, and 25.1 from the best, 3 5 14. The crown went to you.
 
         chance of the bean         A (1)   B (2-8) bean       C (9-18)
         to an onlooker        6% ->  71%    39% ->  12%    56% ->  17%
@@ -224,6 +224,7 @@ test "the recap doesn't give Anton the slice that Felix would have had" with sce
     expect text.contains(
       "The cut talked Felix out of C and into A. "
         + "Had nobody read the cut, Anton would have taken A, leaving you B. "
+        + "You could expect 10.1 points from this cut, and 21.6 from the best, 1 2 9. "
         + "The crown went to Felix."
     )
 
@@ -453,5 +454,45 @@ test "thinking before every answer changes nothing else in any party" (seed: Int
     })
 
     expect replies.join("\n> ") == run_command(command, input: input).stdout
+  })
+}
+
+// The recap from the third cake on, with single spaces between its words.
+fn recap_of(seed: Int, input: Str, cakes: Int = 3) -> Text {
+  (_, some(text)) = from_third_cake(seed, input, cakes).cut_text("Cake 3:") else panic("it ended")
+  text.words().list().join(" ")
+}
+
+test "the recap compares the player's cut with the best" with scenarios {
+  with_game(() => {
+    expect recap_of(4, "1\n4\n7\n10\n1 5 9\nthink\nserve\n").contains(
+      "You could expect 9.7 points from this cut, and 22.8 from the best, 3 5 14. "
+        + "The crown went to Felix."
+    )
+
+    expect recap_of(4, "5\n8\n13\n18\n1 5 9\nthink\nserve\n")
+      .contains("You could expect 9.7 points from this cut, and 17.2 from the best, 10 16 18.")
+  })
+}
+
+test "the recap says so if no cut was better" with scenarios {
+  with_game(() => {
+    expect recap_of(4, "1\n4\n7\n10\n1 7 13\n T \n14 3 5\nthink\nserve\n")
+      .contains("You could expect 22.8 points from this cut, and no cut was better. The crown")
+  })
+}
+
+test "the recap goes by the trust that the player had then, even if they never thought"
+    with scenarios {
+  with_game(() => {
+    text = recap_of(4, tricky_then_plain, cakes: 6)
+    (third, some(later)) = text.cut_text("Cake 4:") else panic("it was played")
+    expect third.contains(
+      "You could expect 21.1 points from this cut, and 25.1 from the best, 3 5 14."
+    )
+    expect later.contains(
+      "You could expect 13.3 points from this cut, and 23.5 from the best, 5 11 18."
+    )
+    expect text.count("You could expect") == 2
   })
 }

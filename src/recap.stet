@@ -3,12 +3,14 @@ import unicode/wrapping
 import ./belief { Belief }
 import ./board { name, number }
 import ./cake
+import ./forecast { Forecast }
 import ./guests { Guests, Seat, player, seats }
 import ./party { Party }
 import ./reading { Trust }
-import ./ring { Slice }
+import ./ring { Cut, Slice }
 import ./round { Round }
 import ./story { called }
+import ./thinking
 
 // A cut is judged by what it would tell an onlooker, who has no probes and holds no grudge.
 const onlooker_trust: Trust = 80
@@ -99,6 +101,17 @@ fn effect_on(past: Round, seat: Seat) -> Text {
   "{who} would have taken {took.letter} anyway."
 }
 
+// Compares the player's cut with the best of `cuts`, by what they knew then.
+fn better_cut(past: Round, cuts: [Cut]) -> Text {
+  own = Forecast(past.scene, past.probes[player], past.cut)
+  best = forecast.best(past.scene, past.probes[player], cuts)
+  opening = "You could expect {thinking.points(own.points())} points from this cut"
+  if not best.beats(own) { return "{opening}, and no cut was better." }
+
+  spots = Slice.all.map(slice => "{number(best.cut.start(slice))}").join(" ")
+  "{opening}, and {thinking.points(best.points())} from the best, {spots}."
+}
+
 fn chances(past: Round) -> Text {
   var rows: List<List<Text>> = [["chance of the bean"]]
   for slice in Slice.all {
@@ -131,13 +144,14 @@ fn paragraph(sentences: [Text]) -> Text {
   lines.map(line => "  {line}").join("\n")
 }
 
-fn cake_recap(index: Int, past: Round) -> Text {
+fn cake_recap(index: Int, past: Round, cuts: [Cut]) -> Text {
   cutter = past.scene.cutter
   whose = if cutter == player { "your" } else { "{name(past.scene.guests, cutter)}'s" }
   heading = "Cake {index + 1}: {whose} cut {verdict(past).words}."
 
   var sentences: List<Text> = [knife_and_plan(past)]
   for seat in computer_choosers(past) { sentences.push(effect_on(past, seat)) }
+  if cutter == player { sentences.push(better_cut(past, cuts)) }
   sentences.push("The crown went to {called(past.scene.guests, past.crowned())}.")
   "{heading}\n{paragraph(sentences)}\n\n{chances(past)}\n"
 }
@@ -167,7 +181,7 @@ fn result_line(guests: Guests, winners: [Seat]) -> Text {
 pub fn recap(party: Party, cakes: Int) -> Text {
   var text = "\n=== What each cut gave away ===\n"
   text.add("The tables give each slice's chance before the cut was read, and after.\n\n")
-  for index, past in party.rounds { text.add("{cake_recap(index, past)}\n") }
+  for index, past in party.rounds { text.add("{cake_recap(index, past, ring.all_cuts())}\n") }
 
   text.add(
     "=== Scores after {party.rounds.size.with_noun("cake", "cakes")} ===\n{scores(party)}\n\n"

@@ -8,6 +8,9 @@ fn players_cut(cut: Cut, bean: Spot) -> Round {
   round.play(scene_with(player), Cake(toppings, bean), edit stubborn, 1)
 }
 
+// Seeking the best of all cuts is slow, so these tests compare a cut with just itself.
+fn recapped(past: Round) -> Text { cake_recap(0, past, [past.cut]) }
+
 // To the player, slice A's toppings come to 0, 6 and 8 points in these cuts, of 26 in all.
 const sliver = Cut { a: 0, b: 1, c: 9 }
 const lean = Cut { a: 0, b: 5, c: 13 }
@@ -29,11 +32,11 @@ fn printed_gains(text: Str) -> List<Int> {
 
 // In these cuts slice A is a sliver with no bean, and slice B, with the bean, is lean too.
 test "a cut that draws more belief to an empty slice isn't said to show the bean" {
-  fooled = cake_recap(0, players_cut(Cut { a: 2, b: 3, c: 5 }, 3))
+  fooled = recapped(players_cut(Cut { a: 2, b: 3, c: 5 }, 3))
   expect printed_gains(fooled) == [53 - 6, 31 - 11, 17 - 83]
   expect fooled.starts_with("Cake 1: your cut pointed the wrong way.")
 
-  torn = cake_recap(0, players_cut(Cut { a: 2, b: 3, c: 4 }, 3))
+  torn = recapped(players_cut(Cut { a: 2, b: 3, c: 4 }, 3))
   expect printed_gains(torn) == [45 - 6, 37 - 6, 18 - 89]
   expect torn.starts_with("Cake 1: your cut pointed two ways.")
 }
@@ -42,7 +45,7 @@ test "whatever the cut, its verdict agrees with the table below it" {
   var verdicts = Set<Text>()
   for cut in ring.all_cuts() {
     for slice in Slice.all {
-      text = cake_recap(0, players_cut(cut, cut.start(slice)))
+      text = recapped(players_cut(cut, cut.start(slice)))
       var gains = printed_gains(text)
       on_bean = gains.remove(Int(slice))
       elsewhere = max(gains[0], gains[1])
@@ -143,7 +146,7 @@ test "the recap credits a cut only with the picks that it changed" {
 
 // The slice that the recap says a guest would have had if the cut hadn't been read, if it says.
 fn supposed_slice(past: Round, seat: Seat) -> Slice? {
-  text = cake_recap(0, past).words().list().join(" ")
+  text = recapped(past).words().list().join(" ")
   who = called(past.scene.guests, seat)
   if text.contains("{who} had found the bean anyway.") { return past.slice_of(seat) }
 
@@ -181,6 +184,23 @@ test "so it could in any party, whoever cuts and whatever the player picks" (
 ) {
   var party = Party(seed), stubborn = Stubborn { cut, wanted }
   for _ in 0..6 { expect_one_replay(party.serve(edit stubborn)) }
+}
+
+test "of two best cuts the lower is named, and neither beats the other" {
+  // With only crumbs felt, these two are worth exactly the same.
+  for cut in [Cut { a: 1, b: 11, c: 17 }, Cut { a: 9, b: 11, c: 17 }] {
+    expect better_cut(players_cut(cut, 14), ring.all_cuts()).ends_with(", and no cut was better.")
+  }
+
+  expect better_cut(players_cut(even, 14), ring.all_cuts()).ends_with(" from the best, 2 12 18.")
+}
+
+test "what could be expected doesn't depend on where the bean was, or what the guests felt" {
+  // The player feels only crumbs at each of these beans.
+  said = better_cut(players_cut(sliver, 11), [lean, even])
+  var stubborn = Stubborn { cut: sliver }
+  past = round.play(scene_with(player), Cake(toppings, each(11..17)), edit stubborn, each(2, 3))
+  expect better_cut(past, [lean, even]) == said
 }
 
 expect result_line(trio, [1]) == "Odile wins the party!"

@@ -21,6 +21,10 @@ pub table Slice | letter: Str {
   c             | "C"
 }
 
+pub fn per_slice<T: Plain>(value_at: fn(Slice) -> T) -> [T; 3] {
+  [value_at(:a), value_at(:b), value_at(:c)]
+}
+
 // The first spot of each slice. A slice runs up to the next one's start, so slice C may wrap round.
 pub data Cut { a: Spot, b: Spot, c: Spot } where a < b < c
 
@@ -90,6 +94,16 @@ pub fn Cut.total(self, slice: Slice, amounts: [u16; spot_count]) -> Int {
   }
 
   total
+}
+
+// Each slice's total, counting only the chosen spots.
+pub fn Cut.totals_among(self, chosen: [Bool; spot_count], amounts: [u16; spot_count]) -> [Int; 3] {
+  var before = [0; spot_count + 1]
+  for spot in 0..spot_count {
+    before[spot + 1] = before[spot] + if chosen[spot] { amounts[spot] } else { 0 }
+  }
+
+  [before[@b] - before[@a], before[@c] - before[@b], before[spot_count] - before[@c] + before[@a]]
 }
 
 // Cutting loses no crumb, and counts none twice.

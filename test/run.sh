@@ -20,6 +20,11 @@ expect_count 6 'Everyone bites.'
 "$PROGRAM" --seed 12 < in > out
 "$PROGRAM" --seed 12 < in | diff - out
 
+# A party of 99 cakes, with its recap, takes under two seconds of the processor's time.
+answers 300 > in
+(ulimit -t 2; "$PROGRAM" --seed 1 --cakes 99 < in > out)
+expect_count 1 'Scores after 99 cakes'
+
 # A very long party, after a line that's huge and isn't text.
 { head -c 1000000 /dev/zero | tr '\0' '\377'; echo; answers 3000; } > in
 "$PROGRAM" --seed 1 --cakes 999 < in > out
