@@ -78,17 +78,37 @@ pub fn located(probes: [Probe]) -> Spot? {
 
 // A computer guest's next probe: one that leaves the fewest possible spots, if it goes badly.
 pub fn next_probe(probes: [Probe], edit rng: Rng) -> Spot {
+  claim is_best_probe(probes, result)
+
   possible = possible_spots(probes)
   var spots = copy ring.all_spots
   rng.shuffle(edit spots)  // Breaks ties at random.
+  prove every spot: Spot { ring.all_spots[spot] == spot and spots.has(spot) }
   spots.min_by(spot => most_left(possible, spot)) else panic("the ring has spots")
 }
 
 // All the spots that `next_probe` may choose, each of which is equally likely.
 pub fn best_probes(probes: [Probe]) -> List<Spot> {
+  claim every spot: Spot { result.has(spot) == is_best_probe(probes, spot) }
+
   possible = possible_spots(probes)
   fewest = ring.all_spots.map(spot => most_left(possible, spot)).min()
   ring.all_spots.filter(spot => most_left(possible, spot) == fewest)
+}
+
+pub spec fn is_best_probe(probes: [Probe], spot: Spot) -> Bool {
+  opaque
+  possible = possible_spots(probes)
+  every other: Spot { most_left(possible, spot) <= most_left(possible, other) }
+}
+
+// Whether a computer guest who may make that many probes could have made just these.
+pub spec fn is_usual_turn(probes: [Probe], allowed: Int) -> Bool {
+  opaque
+  (probes.size == allowed or probes.size < allowed and located(probes) is not none)
+    and every made in 0..probes.size {
+      located(probes[..made]) is none and is_best_probe(probes[..made], probes[made].spot)
+    }
 }
 
 fn most_left(possible: [Spot], spot: Spot) -> Int {

@@ -1,6 +1,6 @@
 // All that a computer guest may have found out before choosing a slice, and how likely each is.
 import ./cake { Feel, Probe }
-import ./ring { spot_count }
+import ./ring { Spot, spot_count }
 import ./scene { chooser_probes }
 
 // Wherever the bean is, a chooser's turn with the knife can go in this many equally likely ways.
@@ -13,7 +13,10 @@ pub type Spots = [Bool; spot_count]
 // turn's ways end so.
 pub data Finding { possible: Spots, ways: u16 }
 
-pub const all: List<Finding> = list_findings()
+// The build checks this rule, as it works out `all`.
+pub data Findings { list: List<Finding> } where lists_every_turn(list)
+
+pub const all = Findings { list: list_findings() }
 
 pub fn left_by(probes: [Probe]) -> Spots { ring.per_spot(spot => cake.allows(probes, spot)) }
 
@@ -38,4 +41,42 @@ fn follow(probes: [Probe], ways: Int, edit ways_to: Map<Spots, Int>) {
       follow(probes + [Probe { spot, felt }], ways / spots.size, edit ways_to)
     }
   }
+}
+
+fn lists_every_turn(list: [Finding]) -> Bool {
+  ring.all_spots.all(bean => ring.all_spots.all(first => lists_turns_from(list, first, bean)))
+}
+
+fn lists_turns_from(list: [Finding], first: Spot, bean: Spot) -> Bool {
+  one = Probe { spot: first, felt: cake.feel(first, bean) }
+  if cake.located([one]) is not none { return is_listed(list, [one]) }
+  cake.best_probes([one])
+    .all(spot => is_listed(list, [one, Probe { spot, felt: cake.feel(spot, bean) }]))
+}
+
+fn is_listed(list: [Finding], probes: [Probe]) -> Bool {
+  possible = left_by(probes)
+  list.any(finding => finding.possible == possible and finding.ways > 0)
+}
+
+// Whatever a computer chooser really felt, it's among the findings.
+pub proof fn none_is_missing(findings: Findings, probes: [Probe], bean: Spot) {
+  require cake.is_usual_turn(probes, chooser_probes) and cake.allows(probes, bean)
+  claim any finding in findings.list { finding.possible == left_by(probes) and finding.ways > 0 }
+
+  prove cake.located(probes[..0]) is none
+  prove probes.size >= 1
+  prove ring.all_spots[bean] == bean and ring.all_spots[probes[0].spot] == probes[0].spot
+  prove lists_turns_from(findings.list, probes[0].spot, bean)
+
+  spec one = Probe { spot: probes[0].spot, felt: cake.feel(probes[0].spot, bean) }
+  prove probes[..1] == [one]
+  if probes.size == 2 {
+    prove cake.best_probes([one]).has(probes[1].spot)
+    prove probes == [one, Probe { spot: probes[1].spot, felt: cake.feel(probes[1].spot, bean) }]
+  } else {
+    prove probes == [one]
+  }
+
+  prove is_listed(findings.list, probes)
 }

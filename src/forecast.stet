@@ -46,7 +46,7 @@ pub fn Forecast.new(scene: Scene, probes: [Probe], cut: Cut) -> Forecast {
 fn worths_by_finding(scene: Scene, seat: Seat, cut: Cut) -> List<[Int; 3]> {
   unprobed = scene.belief(seat, [], cut)
   eaten = per_slice(slice => scene.topping_points(seat, cut, slice))
-  findings.all.map(finding => {
+  findings.all.list.map(finding => {
     held = cut.totals_among(finding.possible, unprobed.weights)
     total = held[0] + held[1] + held[2]
     per_slice(slice => eaten[Int(slice)] * total + crown_points * held[Int(slice)])
@@ -57,7 +57,7 @@ fn worths_by_finding(scene: Scene, seat: Seat, cut: Cut) -> List<[Int; 3]> {
 // with the knife can go lead them to pick that slice.
 fn pick_ways(worths: [[Int; 3]], left: [Slice]) -> [[Int; spot_count]; 3] {
   var ways = [[0; spot_count]; 3]
-  for index, finding in findings.all {
+  for index, finding in findings.all.list {
     edit row = ways[Int(belief.best_of(worths[index], left))]
     for bean in 0..spot_count {
       row[bean] += if finding.possible[bean] { finding.ways } else { 0 }

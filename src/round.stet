@@ -53,6 +53,26 @@ pub type Round {
       )
     }
   }
+  // Each computer guest probed in their usual way, and picked from what was left by their own rule.
+  claim every seat in 1..seat_count {
+    cake.is_usual_turn(@probes[seat], @scene.probes_allowed(seat))
+  }
+  claim every turn, seat in @scene.order() {
+    is_usual_pick(@scene, seat, @probes[seat], @cut, @picks[..turn], @picks[turn])
+  }
+
+pub spec fn is_usual_pick(
+  scene: Scene,
+  seat: Seat,
+  probes: [Probe],
+  cut: Cut,
+  taken: [Slice],
+  got: Slice,
+) -> Bool {
+  opaque
+  seat == guests.player
+    or taken.size < seat_count and got == scene.pick(seat, probes, cut, slices_left(taken))
+}
 
 spec fn is_content(
   scene: Scene,
@@ -163,6 +183,11 @@ fn probe_cake<P: Player>(
     every made in 0..result.size { cake.located(result[..made]) is none }
   }
 
+  // A computer guest only tries a spot that leaves the fewest possible spots at worst.
+  claim if succeeds and seat != guests.player {
+    cake.is_usual_turn(result, scene.probes_allowed(seat))
+  }
+
   // A computer guest chooses each spot once, from what they've felt and with their own dice, and
   // the knife goes there.
   claim before cake.next_probe(known, _) {
@@ -174,6 +199,9 @@ fn probe_cake<P: Player>(
 
   var probes = List<Probe>()
   while probes.size < scene.probes_allowed(seat) and cake.located(probes) is none {
+    invariant seat == guests.player
+      or every made in 0..probes.size { cake.is_best_probe(probes[..made], probes[made].spot) }
+
     if seat == guests.player {
       probes.push(baked.probe(player.probe(scene, probes)))
       player.notice(scene, :felt(copy probes))
@@ -213,6 +241,8 @@ fn take_slice<P: Player>(
   claim if succeeds and seat != guests.player {
     result == scene.pick(seat, probes, cut, slices_left(taken))
   }
+
+  claim if succeeds { is_usual_pick(scene, seat, probes, cut, taken, result) }
 
   left = slices_left(taken)
   slice = if seat == guests.player and left.size > 1 {
