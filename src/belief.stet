@@ -86,6 +86,7 @@ proof fn sums_grow(before: Belief, after: Belief, cut: Cut, slice: Slice, factor
 // The points that a guest expects from a slice, times the belief's total weight.
 pub fn Belief.worth(self, appetite: Appetite, cut: Cut, slice: Slice) -> Int {
   claim result == expected_points(self, appetite, cut, slice)
+  claim never panics
 
   proof sum_splits(self, cut, slice, cut.total(slice, appetite), spot_count)
   cut.total(slice, appetite) * @total() + crown_points * cut.total(slice, @weights)
@@ -118,6 +119,48 @@ proof fn sum_splits(belief: Belief, cut: Cut, slice: Slice, eaten: Int, count: I
   if count > 0 { sum_splits(belief, cut, slice, eaten, count - 1) }
 }
 
+pub fn Belief.worths(self, appetite: Appetite, cut: Cut) -> [Int; 3] {
+  claim every slice: Slice {
+    result[Int(slice)] == expected_points(self, appetite, cut, slice)
+  }
+
+  ring.per_slice(slice => @worth(appetite, cut, slice))
+}
+
+// Each slice's `worth` once only these spots are possible, where `eaten` is each slice's toppings.
+pub fn Belief.worths_among(
+  self,
+  possible: [Bool; spot_count],
+  eaten: [u32; 3],
+  cut: Cut,
+) -> [Int; 3] {
+  claim never panics
+
+  held = cut.totals_among(possible, @weights)
+  total = held[0] + held[1] + held[2]
+  ring.per_slice(slice => eaten[Int(slice)] * total + crown_points * held[Int(slice)])
+}
+
+pub proof fn worths_agree(
+  belief: Belief,
+  probes: [Probe],
+  possible: [Bool; spot_count],
+  appetite: Appetite,
+  cut: Cut,
+) {
+  require every spot in 0..spot_count { possible[spot] == cake.allows(probes, spot) }
+  claim belief.worths_among(possible, ring.per_slice(slice => u32(cut.total(slice, appetite))), cut)
+    == belief.given(probes).worths(appetite, cut)
+
+  spec after = belief.given(probes)
+  spec held = cut.totals_among(possible, belief.weights)
+  prove held[0] == cut.total(:a, after.weights)
+  prove held[1] == cut.total(:b, after.weights)
+  prove held[2] == cut.total(:c, after.weights)
+  ring.slices_add_up(cut, after.weights)
+  prove held[0] + held[1] + held[2] == after.total()
+}
+
 // Returns the best of the slices that are left. Of two that are as good, it returns the earlier.
 pub fn Belief.favorite(self, appetite: Appetite, cut: Cut, left: [Slice]) -> Slice {
   require not left.is_empty()
@@ -126,12 +169,15 @@ pub fn Belief.favorite(self, appetite: Appetite, cut: Cut, left: [Slice]) -> Sli
     expected_points(self, appetite, cut, other) <= expected_points(self, appetite, cut, result)
   }
 
-  best_of([@worth(appetite, cut, :a), @worth(appetite, cut, :b), @worth(appetite, cut, :c)], left)
+  best_of(@worths(appetite, cut), left)
 }
 
 // The same, for a guest who has already worked out each slice's worth.
 pub fn best_of(worths: [Int; 3], left: [Slice]) -> Slice {
   require not left.is_empty()
+  claim never panics
+  claim left.has(result)
+  claim every other in left { worths[Int(other)] <= worths[Int(result)] }
 
   var best = left[0]
   for slice in left {

@@ -13,12 +13,13 @@ pub type Spots = [Bool; spot_count]
 // turn's ways end so.
 pub data Finding { possible: Spots, ways: u16 }
 
-// The build checks this rule, as it works out `all`.
-pub data Findings { list: List<Finding> } where lists_every_turn(list)
+pub const all: List<Finding> = list_findings()
 
-pub const all = Findings { list: list_findings() }
+pub fn left_by(probes: [Probe]) -> Spots {
+  claim every spot in 0..spot_count { result[spot] == cake.allows(probes, spot) }
 
-pub fn left_by(probes: [Probe]) -> Spots { ring.per_spot(spot => cake.allows(probes, spot)) }
+  ring.per_spot(spot => cake.allows(probes, spot))
+}
 
 fn list_findings() -> List<Finding> {
   var ways_to = Map<Spots, Int>()
@@ -43,31 +44,37 @@ fn follow(probes: [Probe], ways: Int, edit ways_to: Map<Spots, Int>) {
   }
 }
 
-fn lists_every_turn(list: [Finding]) -> Bool {
-  ring.all_spots.all(bean => ring.all_spots.all(first => lists_turns_from(list, first, bean)))
+// Tries every turn that a chooser can take. The prover can't run this, so the proofs suppose that
+// it's true, and the test below shows that it is.
+pub fn are_complete() -> Bool {
+  ring.all_spots.all(bean => ring.all_spots.all(first => lists_turns_from(first, bean)))
 }
 
-fn lists_turns_from(list: [Finding], first: Spot, bean: Spot) -> Bool {
+expect are_complete()
+
+fn lists_turns_from(first: Spot, bean: Spot) -> Bool {
+  claim never panics
+
   one = Probe { spot: first, felt: cake.feel(first, bean) }
-  if cake.located([one]) is not none { return is_listed(list, [one]) }
-  cake.best_probes([one])
-    .all(spot => is_listed(list, [one, Probe { spot, felt: cake.feel(spot, bean) }]))
+  if cake.located([one]) is not none { return is_listed([one]) }
+  cake.best_probes([one]).all(spot => is_listed([one, Probe { spot, felt: cake.feel(spot, bean) }]))
 }
 
-fn is_listed(list: [Finding], probes: [Probe]) -> Bool {
+fn is_listed(probes: [Probe]) -> Bool {
   possible = left_by(probes)
-  list.any(finding => finding.possible == possible and finding.ways > 0)
+  all.any(finding => finding.possible == possible and finding.ways > 0)
 }
 
 // Whatever a computer chooser really felt, it's among the findings.
-pub proof fn none_is_missing(findings: Findings, probes: [Probe], bean: Spot) {
+pub proof fn none_is_missing(probes: [Probe], bean: Spot) {
+  require are_complete()
   require cake.is_usual_turn(probes, chooser_probes) and cake.allows(probes, bean)
-  claim any finding in findings.list { finding.possible == left_by(probes) and finding.ways > 0 }
+  claim any finding in all { finding.possible == left_by(probes) and finding.ways > 0 }
 
   prove cake.located(probes[..0]) is none
   prove probes.size >= 1
   prove ring.all_spots[bean] == bean and ring.all_spots[probes[0].spot] == probes[0].spot
-  prove lists_turns_from(findings.list, probes[0].spot, bean)
+  prove lists_turns_from(probes[0].spot, bean)
 
   spec one = Probe { spot: probes[0].spot, felt: cake.feel(probes[0].spot, bean) }
   prove probes[..1] == [one]
@@ -78,5 +85,5 @@ pub proof fn none_is_missing(findings: Findings, probes: [Probe], bean: Spot) {
     prove probes == [one]
   }
 
-  prove is_listed(findings.list, probes)
+  prove is_listed(probes)
 }

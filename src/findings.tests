@@ -1,11 +1,10 @@
 fn ways_to_leave(probes: [Probe]) -> Int {
-  all.list.filter(finding => finding.possible == left_by(probes)).sum(finding => Int(finding.ways))
+  all.filter(finding => finding.possible == left_by(probes)).sum(finding => Int(finding.ways))
 }
 
 test "wherever the bean is, the findings account for every way that a turn can go" {
   bean = each(ring.all_spots)
-  expect all.list.sum(finding => if finding.possible[bean] { Int(finding.ways) } else { 0 })
-    == turn_ways
+  expect all.sum(finding => if finding.possible[bean] { Int(finding.ways) } else { 0 }) == turn_ways
 }
 
 test "a guest finds the bean at once, after a bump, or with a lucky second probe" {

@@ -2,13 +2,16 @@
 //
 // A forecast is made from a scene and the player's own probes, so it can't peek. It counts equally
 // likely ways in whole numbers, so it's exact.
+part proofs/forecast
+
 import ./belief
 import ./cake { Probe }
-import ./findings
+import ./findings { Spots }
 import ./guests { Seat, player, seat_count }
 import ./reading
 import ./ring { Cut, Slice, Spot, per_slice, spot_count }
-import ./scene { Scene, slices_left }
+import ./round { Round }
+import ./scene { Scene, chooser_probes, slices_left }
 import ./tastes { crown_points }
 
 // Where the bean is and which slice each seat gets, and in how many ways that can come about.
@@ -18,46 +21,103 @@ pub data Forecast { scene: Scene, cut: Cut, outcomes: List<Outcome> }
 
 pub data Fraction { part: Int, whole: Int }
 
-pub fn Forecast.new(scene: Scene, probes: [Probe], cut: Cut) -> Forecast {
-  require scene.cutter == player
-
-  beans = cake.possible_spots(probes)
-  firsts = pick_ways(worths_by_finding(scene, 1, cut), Slice.all)
-  seconds_worths = worths_by_finding(scene, 2, cut)
-  var outcomes = List<Outcome>()
-  for first in Slice.all {
-    left = slices_left([first])
-    seconds = pick_ways(seconds_worths, left)
-    for second in left {
-      slices = [slices_left([first, second])[0], first, second]
-      for bean in beans {
-        // Once the bean's spot is given, one guest's probes say nothing of the other's.
-        ways = firsts[Int(first)][bean] * seconds[Int(second)][bean]
-        outcomes.push(Outcome { bean, slices, ways })
-      }
-    }
-  }
-
-  Forecast { scene, cut, outcomes }
-}
-
-// What each slice would be worth to a guest after each of the findings, as `Belief.worth` gives it.
-// The recap does this for every cut, so the work that findings share is done just once.
-fn worths_by_finding(scene: Scene, seat: Seat, cut: Cut) -> List<[Int; 3]> {
-  unprobed = scene.belief(seat, [], cut)
-  eaten = per_slice(slice => scene.topping_points(seat, cut, slice))
-  findings.all.list.map(finding => {
-    held = cut.totals_among(finding.possible, unprobed.weights)
-    total = held[0] + held[1] + held[2]
-    per_slice(slice => eaten[Int(slice)] * total + crown_points * held[Int(slice)])
-  })
+// Whether a chance left room for what came about: it wasn't nothing if the thing happened, nor a
+// certainty if it didn't.
+pub spec fn Fraction.admits(self, happened: Bool) -> Bool {
+  if happened { @part > 0 } else { @part < @whole }
 }
 
 // For each slice, and each spot that the bean may be at, how many of the ways that a guest's turn
 // with the knife can go lead them to pick that slice.
-fn pick_ways(worths: [[Int; 3]], left: [Slice]) -> [[Int; spot_count]; 3] {
+type PickWays = [[Int; spot_count]; 3]
+
+// Each way that the slices can go to the seats.
+const sharings: List<[Slice; seat_count]> = [
+  [:a, :b, :c],
+  [:a, :c, :b],
+  [:b, :a, :c],
+  [:b, :c, :a],
+  [:c, :a, :b],
+  [:c, :b, :a],
+]
+
+pub fn Forecast.new(scene: Scene, probes: [Probe], cut: Cut) -> Forecast {
+  require scene.cutter == player
+  claim result.scene == scene and result.cut == cut
+
+  // Nothing that could happen is left out.
+  claim every bean: Spot {
+    every slices in sharings {
+      if cake.allows(probes, bean)
+          and may_pick(scene, 1, cut, Slice.all, bean, slices[1])
+          and may_pick(scene, 2, cut, slices_left([slices[1]]), bean, slices[2]) {
+        includes(result.outcomes, bean, slices)
+      }
+    }
+  }
+
+  firsts_worths = worths_by_finding(scene, 1, cut)
+  firsts = pick_ways(firsts_worths, Slice.all)
+  seconds_worths = worths_by_finding(scene, 2, cut)
+  seconds = per_slice(taken => pick_ways(seconds_worths, slices_left([taken])))
+
+  proof counted_picks(scene, 1, cut, Slice.all, firsts_worths, firsts)
+  prove every taken: Slice {
+    has_ways(scene, 2, cut, slices_left([taken]), seconds[Int(taken)])
+  } by {
+    counted_picks(scene, 2, cut, slices_left([taken]), seconds_worths, seconds[Int(taken)])
+  }
+
+  Forecast { scene, cut, outcomes: combine(cake.possible_spots(probes), firsts, seconds) }
+}
+
+// Once the bean's spot is given, one guest's probes say nothing of the other's, so their ways
+// multiply. The second guest's go by which slice the first has taken.
+fn combine(beans: [Spot], firsts: PickWays, seconds: [PickWays; 3]) -> List<Outcome> {
+  claim every bean in beans {
+    every slices in sharings {
+      (first, second) = (Int(slices[1]), Int(slices[2]))
+      if firsts[first][bean] > 0 and seconds[first][second][bean] > 0 {
+        includes(result, bean, slices)
+      }
+    }
+  }
+
+  beans.flat_map(bean => sharings.map(slices => {
+    (first, second) = (Int(slices[1]), Int(slices[2]))
+    Outcome { bean, slices, ways: firsts[first][bean] * seconds[first][second][bean] }
+  }))
+}
+
+// Whether this comes about in at least one way.
+spec fn includes(outcomes: [Outcome], bean: Spot, slices: [Slice; seat_count]) -> Bool {
+  opaque
+  any outcome in outcomes {
+    outcome.bean == bean and outcome.slices == slices and outcome.ways > 0
+  }
+}
+
+// What each slice would be worth to a guest after each of the findings. The recap does this for
+// every cut, so the work that findings share is done just once.
+fn worths_by_finding(scene: Scene, seat: Seat, cut: Cut) -> List<[Int; 3]> {
+  claim result.size == findings.all.size
+  claim every index, finding in findings.all {
+    result[index] == worths_after(scene, seat, cut, finding.possible)
+  }
+
+  unprobed = scene.belief(seat, [], cut)
+  eaten = per_slice(slice => u32(scene.topping_points(seat, cut, slice)))
+  findings.all.map(finding => unprobed.worths_among(finding.possible, eaten, cut))
+}
+
+fn pick_ways(worths: [[Int; 3]], left: [Slice]) -> PickWays {
+  require worths.size == findings.all.size and not left.is_empty()
+  claim are_counted(result, worths, left, worths.size)
+
   var ways = [[0; spot_count]; 3]
-  for index, finding in findings.all.list {
+  for index, finding in findings.all {
+    invariant are_counted(ways, worths, left, index)
+
     edit row = ways[Int(belief.best_of(worths[index], left))]
     for bean in 0..spot_count {
       row[bean] += if finding.possible[bean] { finding.ways } else { 0 }
@@ -70,6 +130,9 @@ fn pick_ways(worths: [[Int; 3]], left: [Slice]) -> [[Int; spot_count]; 3] {
 fn Forecast.all_ways(self) -> Int { @outcomes.sum(outcome => outcome.ways) }
 
 fn Forecast.chance(self, happens: fn(Outcome) -> Bool) -> Fraction {
+  claim 0 <= result.part <= result.whole
+  claim every outcome in @outcomes { outcome.ways == 0 or result.admits(happens(outcome)) }
+
   part = @outcomes.sum(outcome => if happens(outcome) { outcome.ways } else { 0 })
   Fraction { part, whole: @all_ways() }
 }
@@ -116,4 +179,28 @@ pub fn best(scene: Scene, probes: [Probe], cuts: [Cut]) -> Forecast {
 pub fn Forecast.beats(self, other: Forecast) -> Bool {
   (mine, theirs) = (@points(), other.points())
   mine.part * theirs.whole > theirs.part * mine.whole
+}
+
+// What then happens was never forecast as impossible, and what doesn't was never forecast as
+// certain.
+pub proof fn never_surprised(past: Round, seat: Seat, slice: Slice) {
+  require past.scene.cutter == player and findings.are_complete()
+  claim if Forecast(past.scene, past.probes[player], past.cut) returns forecast {
+    forecast.chance_of_slice(seat, slice).admits(past.slice_of(seat) == slice)
+  }
+
+  claim if Forecast(past.scene, past.probes[player], past.cut) returns forecast {
+    forecast.chance_of_crown().admits(past.crowned() == player)
+  }
+
+  claim if Forecast(past.scene, past.probes[player], past.cut) returns forecast {
+    is_trick = reading.is_trick(past.scene.appetite(player), past.cut, past.cake.bean)
+    if forecast.chance_of_fooling() is some(chance) {
+      chance.admits(is_trick)
+    } else {
+      not is_trick
+    }
+  }
+
+  what_happens_was_forecast(past)
 }

@@ -98,12 +98,18 @@ pub fn Cut.total(self, slice: Slice, amounts: [u16; spot_count]) -> Int {
 
 // Each slice's total, counting only the chosen spots.
 pub fn Cut.totals_among(self, chosen: [Bool; spot_count], amounts: [u16; spot_count]) -> [Int; 3] {
-  var before = [0; spot_count + 1]
-  for spot in 0..spot_count {
-    before[spot + 1] = before[spot] + if chosen[spot] { amounts[spot] } else { 0 }
+  claim every slice: Slice {
+    result[Int(slice)] == range_list(0, spot_count).sum(spot => {
+      if covers(self, slice, spot) and chosen[spot] { Int(amounts[spot]) } else { 0 }
+    })
   }
 
-  [before[@b] - before[@a], before[@c] - before[@b], before[spot_count] - before[@c] + before[@a]]
+  var totals = [0; 3]
+  for spot in 0..spot_count {
+    if chosen[spot] { totals[Int(@slice_at(spot))] += amounts[spot] }
+  }
+
+  totals
 }
 
 // Cutting loses no crumb, and counts none twice.

@@ -51,6 +51,8 @@ pub fn Scene.belief(self, seat: Seat, probes: [Probe], cut: Cut) -> Belief {
     result == reading.read_cut(@appetite(@cutter), cut, @trust[seat]).given(probes)
   }
 
+  claim never panics
+
   if seat == @cutter { return Belief.blank().given(probes) }
   reading.read_cut(@appetite(@cutter), cut, @trust[seat]).given(probes)
 }

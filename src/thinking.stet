@@ -11,6 +11,12 @@ fn rounded(fraction: Fraction, parts: Int) -> Int {
 }
 
 fn percent(chance: Fraction) -> Text {
+  require 0 <= chance.part <= chance.whole and chance.whole > 0
+
+  // Only the impossible is 0%, and only the certain is 100%.
+  claim (result == "0%") == (chance.part == 0)
+  claim (result == "100%") == (chance.part == chance.whole)
+
   match rounded(chance, 100) {
     0 if chance.part > 0 => "<1%"
     100 if chance.part < chance.whole => ">99%"
