@@ -56,6 +56,9 @@ pub Dialog is Player {
 
   // The player may try as many cuts as they like, and serves the last.
   fn cut(edit self, scene: Scene, probes: [Probe]) -> Cut fails WentHome | io.Error {
+    // A forecast is made from just what the player was handed.
+    claim before Forecast.new(seen, known, _) { seen == scene and known == probes }
+
     var tried: Cut? = none
     Console.print("\n{board.strip(scene, probes, none)}\n")
     Console.print(story.trust_before_cut(scene))

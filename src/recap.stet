@@ -112,6 +112,15 @@ fn better_cut(past: Round, cuts: [Cut]) -> Text {
   "{opening}, and {thinking.points(best.points())} from the best, {spots}."
 }
 
+// That sentence is the same wherever the bean was, and whatever the guests felt or picked.
+pub proof fn hindsight_is_ignored(one: Round, other: Round, cuts: [Cut]) {
+  require one.scene.cutter == player and not cuts.is_empty()
+  require one.scene == other.scene
+    and one.probes[player] == other.probes[player]
+    and one.cut == other.cut
+  claim better_cut(one, cuts) == better_cut(other, cuts)
+}
+
 fn chances(past: Round) -> Text {
   var rows: List<List<Text>> = [["chance of the bean"]]
   for slice in Slice.all {
