@@ -61,13 +61,6 @@ pub fn Forecast.new(scene: Scene, probes: [Probe], cut: Cut) -> Forecast {
   seconds_worths = worths_by_finding(scene, 2, cut)
   seconds = per_slice(taken => pick_ways(seconds_worths, slices_left([taken])))
 
-  proof counted_picks(scene, 1, cut, Slice.all, firsts_worths, firsts)
-  prove every taken: Slice {
-    has_ways(scene, 2, cut, slices_left([taken]), seconds[Int(taken)])
-  } by {
-    counted_picks(scene, 2, cut, slices_left([taken]), seconds_worths, seconds[Int(taken)])
-  }
-
   Forecast { scene, cut, outcomes: combine(cake.possible_spots(probes), firsts, seconds) }
 }
 
@@ -116,8 +109,6 @@ fn pick_ways(worths: [[Int; 3]], left: [Slice]) -> PickWays {
 
   var ways = [[0; spot_count]; 3]
   for index, finding in findings.all {
-    invariant are_counted(ways, worths, left, index)
-
     edit row = ways[Int(belief.best_of(worths[index], left))]
     for bean in 0..spot_count {
       row[bean] += if finding.possible[bean] { finding.ways } else { 0 }

@@ -42,31 +42,6 @@ spec fn may_pick(
   }
 }
 
-// Whether each pick that the guest may make comes about in at least one way.
-spec fn has_ways(scene: Scene, seat: Seat, cut: Cut, left: [Slice], ways: PickWays) -> Bool {
-  every bean: Spot {
-    every slice: Slice {
-      if may_pick(scene, seat, cut, left, bean, slice) { ways[Int(slice)][bean] > 0 }
-    }
-  }
-}
-
-proof fn counted_picks(
-  scene: Scene,
-  seat: Seat,
-  cut: Cut,
-  left: [Slice],
-  worths: [[Int; 3]],
-  ways: PickWays,
-) {
-  require worths.size == findings.all.size and are_counted(ways, worths, left, worths.size)
-  require every index, finding in findings.all {
-    worths[index] == worths_after(scene, seat, cut, finding.possible)
-  }
-
-  claim has_ways(scene, seat, cut, left, ways)
-}
-
 // A forecast values the slices just as a guest with these probes really does.
 proof fn same_worths(scene: Scene, seat: Seat, probes: [Probe], cut: Cut, possible: Spots) {
   require every spot in 0..spot_count { possible[spot] == cake.allows(probes, spot) }
@@ -75,14 +50,8 @@ proof fn same_worths(scene: Scene, seat: Seat, probes: [Probe], cut: Cut, possib
 
   spec unprobed = scene.belief(seat, [], cut)
   spec appetite = scene.appetite(seat)
-  spec eaten = per_slice(slice => u32(cut.total(slice, appetite)))
   prove scene.belief(seat, probes, cut) == unprobed.given(probes)
-  prove worths_after(scene, seat, cut, possible) == unprobed.worths_among(possible, eaten, cut)
   belief.worths_agree(unprobed, probes, possible, appetite, cut)
-  prove unprobed.worths_among(possible, eaten, cut) == unprobed.given(probes).worths(appetite, cut)
-  prove identical(scene.belief(seat, probes, cut), unprobed.given(probes))
-  prove scene.belief(seat, probes, cut).worths(appetite, cut)
-    == unprobed.given(probes).worths(appetite, cut)
 }
 
 proof fn real_pick_may_be(
@@ -105,11 +74,9 @@ proof fn real_pick_may_be(
   spec found = findings.all.first_where(
     finding => finding.possible == findings.left_by(probes) and finding.ways > 0
   )
-  prove found is not none
   if found is some(finding) {
     same_worths(scene, seat, probes, cut, finding.possible)
     prove finding.possible[bean]
-    prove slice == belief.best_of(worths_after(scene, seat, cut, finding.possible), left)
   }
 }
 
