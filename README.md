@@ -2,7 +2,7 @@
 
 A cut-and-choose game for the terminal. You and two computer guests share ring cakes, each with a hidden bean. Everyone probes a few spots in private, one of you cuts three slices, and the cutter chooses last. You score your slice's toppings by your own taste, and 30 more if it holds the bean.
 
-A cutter has to be happy with any slice, so a poor one suggests that the bean is in it, unless it's a trick. Width counts too: a slice is worth its toppings by the cutter's taste, plus its share of the crown by its width. The computer guests read your cuts that way, cut decoys of their own, and remember being fooled. At the end you see the scores, and what each cut gave away.
+A cutter has to be happy with any slice, so a poor one suggests that the bean is in it, unless it's a trick. Width counts too: a slice is worth its toppings by the cutter's taste, plus its share of the crown by its width. The computer guests read your cuts that way, cut decoys of their own, and remember being fooled. When you cut, you're told how far they trust you, and can ask for a forecast before you serve. At the end you see the scores, what each cut gave away, and which cut would have served you best.
 
 ## Playing
 
@@ -16,6 +16,7 @@ Answer each question with one line:
 |-|-|
 | probe | a spot, such as `7` |
 | cut | the spots where the three slices start, such as `1 7 13`. Try as many cuts as you like, and then type `serve` |
+| think a cut over | `think`, once you've tried one. It shows who's likely to get each slice, and the points that you can expect |
 | pick | `a`, `b` or `c` |
 | see the rules, or leave | `help` or `quit` |
 
@@ -31,11 +32,13 @@ Each rule is followed by where its proof stops.
 - **Trust.** However long the party, each seat acts on its own trust in the cutter, which has moved by the rule in NOTES.md once for each of that cutter's earlier cuts, and for nobody else's. It never falls below where it started unless that cutter has cut a suspicious slice with the bean elsewhere, which an honest cutter can do too. Where it starts is only tested.
 - **Computer guests don't peek.** To probe, cut or pick, a computer guest is handed no probes but its own, and otherwise only what the table can see, and dice that nobody else's probes can affect. What it decides is what's played, with no second try. The dice come from the same seed as the cake, and that they give nothing away about the bean is only tested.
 - **Nor does the player.** While a cake is played, the only probes that reach the player are real ones, at spots that they asked for.
-- **Turns with the knife.** A guest probes until they've used their allowance or their probes leave one spot for the bean, and no longer. That the allowance is four for the cutter and two for the others is only tested.
+- **Turns with the knife.** A guest probes until they've used their allowance or their probes leave one spot for the bean, and no longer. A computer guest only tries a spot that leaves the fewest possible spots at worst. Counting those spots is only tested, as is that each such probe is equally likely. That the allowance is four for the cutter and two for the others is only tested.
 - **Tricks.** A computer cutter who has felt only crumbs plans no trick, and never plans a decoy at a spot where its probes allow the bean. That the cut fits the plan is only tested.
 - **Scores.** A guest scores their own slice's toppings by their own taste, and the crown's points if it holds the bean. Scores add up from cake to cake, and the winners are just those with the best score.
 - **The recap's verdicts.** A cut is only said to hint at the bean, or to give it away, if the bean's slice gained more of the onlooker's belief than any other. It's only said to point the wrong way if an empty slice gained more. Working out those gains, and how big they have to be, is only tested.
 - **What would have happened.** The replay in which nobody reads the cut never gives one slice to two guests. If the player chose first, that pick stands, and each computer guest picks from what would be left, by their own probes and tastes. That the recap's sentences report that replay is only tested.
+- **A forecast doesn't peek.** It's made from just the player's own probes and what the table can see. The recap's sentence about the best cut is the same wherever the bean was, among the spots that those probes allow, and whatever the guests felt or picked.
+- **What happens was never forecast at 0%.** That goes for who gets each slice, whether the player is crowned and whether the guests are fooled. Nor is what doesn't happen forecast at 100%. A chance is only written as 0% if it's nothing, and as 100% if it's certain. The proof supposes that a table of what a guest may have felt leaves out no turn with the knife, which a test shows by trying them all. How big the chances are, the expected points, and that each is printed in its right place are only tested.
 
 The proofs stop short of the text on the screen, and they don't say that a cake is ever finished, or that the game can't crash. They rely on a lookup of a guest's liking for a topping, which is only tested.
 
@@ -46,6 +49,9 @@ Besides what's named above:
 - That the player's own probes, cut and pick are the ones that are played.
 - That computer guests act the same when only the player's probes differ, or when the bean is moved and their own knives can't tell.
 - Where computer guests probe, which cut they choose, and how often they try a trick.
+- That a forecast's numbers agree with a plain version, and with how real cakes turn out.
+- That the forecast is for the last cut that was tried, and that thinking changes nothing else in a party.
+- That the recap finds the best cut, and that 99 cakes take under two seconds.
 - The rest of the recap, and all that's read and printed.
 - That a party can be played to its end, whatever else is typed, and that a seed repeats it.
 - That reading the cuts scores more than ignoring them, over 300 simulated parties.
@@ -56,4 +62,4 @@ Besides what's named above:
 
 ## The code
 
-src/round.stet plays one cake, and states most of the rules. src/party.stet states those that span cakes, and src/main.stet those about what reaches the player. src/reading.stet infers the bean from a cut, src/belief.stet values slices, and src/cutting.stet plans cuts. Only src/main.stet and src/dialog.stet read or print. NOTES.md has the finer rules.
+src/round.stet plays one cake, and states most of the rules. src/party.stet states those that span cakes, and src/main.stet those about what reaches the player. src/reading.stet infers the bean from a cut, src/belief.stet values slices, and src/cutting.stet plans cuts. src/forecast.stet forecasts the player's cuts, over the turns with the knife that src/findings.stet lists, and src/thinking.stet words the result. Only src/main.stet and src/dialog.stet read or print. NOTES.md has the finer rules.
