@@ -48,7 +48,7 @@ Besides what's named above:
 
 - That the player's own probes, cut and pick are the ones that are played.
 - That computer guests act the same when only the player's probes differ, or when the bean is moved and their own knives can't tell.
-- Where computer guests probe, which cut they choose, and how often they try a trick.
+- Which cut computer guests choose, and how often they try a trick.
 - That a forecast's numbers agree with a plain version, and with how real cakes turn out.
 - That the forecast is for the last cut that was tried, and that thinking changes nothing else in a party.
 - That the recap finds the best cut, and that 99 cakes take under two seconds.
