@@ -1,7 +1,7 @@
 # Notes
 
 ## Open questions
-None.
+- Should `best` pass over a cut that the player tried but never typed `think` for? It was asked to choose among "the cuts that I've thought over". But then a `think` could change which cut `best` and `serve` lead to, and so the picks and scores, against rule 11. So every cut that was tried counts. To count only those that were forecast, rule 11 would need an exception, and `best` would need something to say when there are none.
 
 ## Rules that must always hold
 1. The slices cover the whole cake, and no two overlap.
@@ -15,6 +15,8 @@ None.
 9. A forecast doesn't peek. It's the same wherever the bean really is, among the spots that the player's probes allow, and whatever the guests really felt.
 10. What then happens was never forecast at 0%.
 11. Thinking changes nothing that anyone does or scores.
+12. `best` only ever goes back to a cut that the player tried in this cake.
+13. The cut that's served is the one that was shown last, and it's served only when the player says so.
 
 ## Other rules
 - The cake has 18 spots. The cutter probes up to four and the others up to two, and a guest stops once they know where the bean is.
@@ -36,12 +38,13 @@ None.
 - In each cake that the player cuts, they're told each guest's trust in them once, just before the first question about the cut. If that cake moves either one's trust, both are told again after its scores.
 - A computer guest probes a spot that leaves the fewest possible spots at worst, and each such spot is equally likely.
 - `think` forecasts the last cut that the player tried, and a cut that's refused doesn't count as tried. At any other question it says when it can be used, and asks again. It uses up no probe.
+- `best` goes back to the cut with the most expected points, unrounded, of those that the player has tried in this cake, with or without `think`. Of equals, it's the one that was tried first. It names that cut and its points, and shows it as if its spots had been typed, even if the player was on it already. That's then the last cut tried. At any other question it says when it can be used, and asks again. It uses up no probe.
 - A forecast is exact. Each spot that the player's probes allow is equally likely to hold the bean. Given that spot, each guest has probed in their usual way, independently of the other, and then picks just as they really would. The expected points include the crown.
 - Only if the cut has a suspicious slice does a forecast give the chance that they'll feel fooled, which is that the bean is in no suspicious slice.
 - A forecast's chances are rounded to whole percents, and its points to one decimal, halves up. Only the impossible is 0% and only the certain is 100%. Any other chance that would round to those is `<1%` or `>99%`.
 - For each cake that the player cut, the recap says what they could expect from that cut and from the best of all 816, by the probes and the trust that they had then. Ties go to the lowest first spot, then the second, then the third. If no cut beats theirs, it says so. Cuts are compared unrounded, so a better one can show the same points.
 - Guests who tie for the best score share the win.
-- Answers may be in either case, and commas count as spaces. `h` or `?` is short for `help`, `s` for `serve`, and `t` for `think`.
+- Answers may be in either case, and commas count as spaces. `h` or `?` is short for `help`, `s` for `serve`, and `t` for `think`. `best` has no short form, since `b` picks a slice.
 - `q` alone prints "Type quit to go home." and asks the same question again. It uses up no probe, and a cut that was being tried can still be served.
 - Quitting, or the end of the input, shows the recap of the finished cakes, names no winner and exits with 0. If the input can't be read, the game says why and exits with 1, with no recap.
 - A seed fixes the guests and the cakes. With the same answers, it repeats the whole party.
