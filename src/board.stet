@@ -15,6 +15,11 @@ pub fn span(cut: Cut, slice: Slice) -> Text {
   if first == last { "{first}" } else { "{first}-{last}" }
 }
 
+// A cut as the player would type it, such as "3 5 14".
+pub fn starts(cut: Cut) -> Text {
+  Slice.all.map(slice => "{number(cut.start(slice))}").join(" ")
+}
+
 // The strip, with each guest's points for each spot, and what the player's probes leave possible.
 pub fn strip(scene: Scene, probes: [Probe], cut: Cut?) -> Text {
   var rows = List<Text>()

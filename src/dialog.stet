@@ -19,7 +19,7 @@ pub type Dialog { input: io.Reader }
 pub fn Dialog.new() -> Dialog { Dialog { input: io.stdin() } }
 
 // Returns the words of the first answer that isn't about help, thinking or quitting. `forecast` is
-// for the cut that the player is trying, if there is one.
+// for the cut that the player is trying, if there is one, and only then is `best` an answer.
 fn Dialog.ask(edit self, question: Str, forecast: Forecast? = none) -> List<Text> {
   loop {
     Console.print("> {question}")
@@ -33,6 +33,8 @@ fn Dialog.ask(edit self, question: Str, forecast: Forecast? = none) -> List<Text
         forecast.map(made => thinking.report(made))
           else "You can think over a cut of your own, once you've tried one."
       )
+      ["best"] if forecast is none =>
+        Console.print("You can go back to a cut of your own, once you've tried one.")
       else => return typed
     }
   }
@@ -59,19 +61,26 @@ pub Dialog is Player {
     // A forecast is made from just what the player was handed.
     claim before Forecast.new(seen, known, _) { seen == scene and known == probes }
 
-    var tried: Cut? = none
+    // Every cut counts toward the best, with or without `think`, since thinking changes nothing.
+    var tried = List<Cut>(), shown: Cut? = none
     Console.print("\n{board.strip(scene, probes, none)}\n")
     Console.print(story.trust_before_cut(scene))
     loop {
-      typed = if tried is some(cut) {
-        @ask("Type serve or think, or try three other spots.", Forecast(scene, probes, cut))
+      typed = if shown is some(cut) {
+        @ask("Type serve, think or best, or try three other spots.", Forecast(scene, probes, cut))
       } else {
         @ask("Where does each slice start? Type three spots, such as 1 7 13.")
       }
 
-      if typed is ["serve" | "s"] and tried is some(cut) { return cut }
-      if answers.cut(typed) is some(cut) {
-        tried = cut
+      if typed is ["serve" | "s"] and shown is some(cut) { return cut }
+      if typed is ["best"] {
+        best = forecast.best(scene, probes, tried)
+        shown = best.cut
+        Console.print(thinking.best_so_far(best))
+        Console.print(story.cut_cake(scene, probes, best.cut))
+      } else if answers.cut(typed) is some(cut) {
+        tried.push_unique(cut)
+        shown = cut
         Console.print(story.cut_cake(scene, probes, cut))
       } else {
         Console.print("A cut is three different numbers from 1 to {spot_count}.")

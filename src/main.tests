@@ -339,7 +339,7 @@ test "trust carries over, and isn't told after a cake that leaves it alone" with
   })
 }
 
-const next_cut_question = "> Type serve or think, or try three other spots.\n"
+const next_cut_question = "> Type serve, think or best, or try three other spots.\n"
 const think_hint = "You can think over a cut of your own, once you've tried one.\n"
 
 // Each forecast in the text, up to the question that follows it, with single spaces between its
@@ -494,5 +494,117 @@ test "the recap goes by the trust that the player had then, even if they never t
       "You could expect 13.3 points from this cut, and 23.5 from the best, 5 11 18."
     )
     expect text.count("You could expect") == 2
+  })
+}
+
+// With seed 4, these leave the third cake's bean at 2 or 18.
+const four_probes = "1\n4\n7\n10\n"
+
+fn thinking_over(cuts: [Str]) -> Text { cuts.map(cut => "{cut}\nthink\n").join("") }
+
+fn best_lines(text: Str) -> List<Text> {
+  text.lines().filter(line => line.starts_with("Your best so far")).map(line => "{line}")
+}
+
+const three_tries = four_probes + thinking_over(["1 5 9", "14 3 5", "1 7 13"])
+const best_of_three = "Your best so far is 3 5 14, with 22.8 points to expect."
+
+test "best names the best cut so far, and shows it as if it had been typed" with scenarios {
+  with_game(() => {
+    text = from_third_cake(4, "{three_tries}best\nserve\n")
+    [_, _, typed, _, _, _, gone_back, served] =
+      text.split_text(next_cut_question).list() else panic("there were eight answers")
+    expect gone_back == "{best_of_three}\n{typed}"
+    expect typed.ends_with(
+      "Without the bean, A would be a poor slice for you. The others will notice.\n"
+    )
+
+    words = served.words().list().join(" ")
+    expect words.starts_with("Felix takes A. Anton takes C. You take what's left, B.")
+    expect words.contains("score so far You B 22 - ")
+    expect words.contains("You could expect 22.8 points from this cut, and no cut was better.")
+  })
+}
+
+test "after best, think forecasts that cut, and another can still be served" with scenarios {
+  with_game(() => {
+    input = "{three_tries}best\nthink\n1 5 9\nserve\n"
+    [_, second, _, again] = forecasts(from_third_cake(4, input)) else panic("there were four")
+    expect again == second and again.contains("You 21% 43% 36% You can expect 22.8 points.")
+    expect recap_of(4, input)
+      .contains("You could expect 9.7 points from this cut, and 22.8 from the best, 3 5 14.")
+  })
+}
+
+test "of equal cuts, best goes back to the one that was tried first" with scenarios {
+  with_game(() => {
+    (first, second) = each(("8 9 18", "3 12 13"), ("3 12 13", "8 9 18"))
+    tries = thinking_over([first, second])
+
+    // Trying the first one again doesn't lose it its place.
+    text = from_third_cake(4, "{four_probes}{tries}best\n{second}\n{first}\nbest\n")
+    line = "Your best so far is {first}, with 18.8 points to expect."
+    expect best_lines(text) == [line, line]
+  })
+}
+
+test "best compares points before they're rounded" with scenarios {
+  with_game(() => {
+    tries = thinking_over(["8 17 18", "3 5 15", "1 7 13"])
+    text = from_third_cake(4, "{four_probes}{tries}best\n")
+    expect text.count("You can expect 20.7 points.") == 2
+    expect best_lines(text) == ["Your best so far is 3 5 15, with 20.7 points to expect."]
+  })
+}
+
+test "best can be in either case and shows the same cut again, but b isn't short for it"
+    with scenarios {
+  with_game(() => {
+    text = from_third_cake(21, "7\n1 6 11\nthink\n1 6 6\n BEST \nbest\nb\nserve\n")
+    replies = text.split_text(next_cut_question).list()
+    (_, some(shown)) = replies[0].cut_text(first_cut_question) else panic("it was asked")
+    refusal = "A cut is three different numbers from 1 to 18.\n"
+    gone_back = "Your best so far is 1 6 11, with 13.7 points to expect.\n{shown}"
+    expect replies[2..6] == [refusal, gone_back, gone_back, refusal]
+    expect replies[6].starts_with("Odile takes C.\nAnton takes B.\n")
+  })
+}
+
+test "each cake has its own best cut" with scenarios {
+  with_game(() => {
+    third = "2\n{thinking_over(["3 5 14", "1 8 17"])}serve\n"
+    sixth = "1\n{thinking_over(["1 5 9", "1 7 13"])}best\n"
+    text = from_third_cake(4, "{third}{others_cakes}{sixth}", cakes: 6)
+    expect forecasts(text).map(made => "{made.cut_text("expect ").1?.first_bytes(4) else ""}")
+      == ["25.1", "21.1", "17.1", "13.3"]
+    expect best_lines(text) == ["Your best so far is 1 5 9, with 17.1 points to expect."]
+  })
+}
+
+const best_hint = "You can go back to a cut of your own, once you've tried one.\n"
+
+test "at any other question, best says when it can be used, and asks again" with scenarios {
+  with_game(() => {
+    input = "best\n3\n8\nbest\na\nb\n3\n8\na\nb\nbest\n7\nbest\n"
+    var text = run_command("--cakes 3 --seed 21", input: input).stdout
+    lines = text.lines().map(line => "{line}\n")
+    var questions = List<Text>()
+    for index, line in lines {
+      if line != best_hint { continue }
+      text = text.replace("{best_hint}{lines[index - 1]}", "")
+      questions.push(lines[index - 1].first_bytes(14))
+    }
+
+    expect questions == ["> Probe 1 of 2", "> Which slice ", "> Probe 1 of 4", "> Where does e"]
+    expect text == run_command("--cakes 3 --seed 21", input: input.replace("best\n", "")).stdout
+  })
+}
+
+test "best counts a cut that was tried without think" with scenarios {
+  with_game(() => {
+    tries = each("14 3 5\n1 5 9\n", "14 3 5\n1 5 9\nthink\n", "1 5 9\nthink\n14 3 5\n1 7 13\n")
+    input = "{four_probes}{tries}best\nserve\n"
+    expect best_lines(from_third_cake(4, input)) == [best_of_three]
+    expect recap_of(4, input) == recap_of(4, "{three_tries}best\nserve\n")
   })
 }

@@ -108,8 +108,7 @@ fn better_cut(past: Round, cuts: [Cut]) -> Text {
   opening = "You could expect {thinking.points(own.points())} points from this cut"
   if not best.beats(own) { return "{opening}, and no cut was better." }
 
-  spots = Slice.all.map(slice => "{number(best.cut.start(slice))}").join(" ")
-  "{opening}, and {thinking.points(best.points())} from the best, {spots}."
+  "{opening}, and {thinking.points(best.points())} from the best, {board.starts(best.cut)}."
 }
 
 // That sentence is the same wherever the bean was, and whatever the guests felt or picked.

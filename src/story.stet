@@ -47,7 +47,8 @@ pub const help = """
   has less chance of the bean.
 
   Once you've tried a cut of your own, type think to see who is likely to get
-  each slice, and what you'd score on average. It costs nothing.
+  each slice, and what you'd score on average. It costs nothing. Type best to
+  go back to the cut that would score most, of those you've tried on this cake.
 
   In the bean row, ? is where it may be, . where it isn't, and ! where it is.
   Type help to see this again, or quit to go home.

@@ -16,6 +16,7 @@ test "the welcome gives each guest's own tastes" {
 
 expect help.contains("A narrow slice looks poorer than a wide one with the same points")
 expect help.contains("type think")
+expect help.contains("Type best")
 
 test "the order of choosing starts at the cutter's left" {
   expect fresh_cake(scene_with(0)).contains("is Odile, then Marta, then you.")

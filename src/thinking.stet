@@ -46,3 +46,7 @@ pub fn report(forecast: Forecast) -> Text {
 
   text
 }
+
+pub fn best_so_far(best: Forecast) -> Text {
+  "Your best so far is {board.starts(best.cut)}, with {points(best.points())} points to expect."
+}
