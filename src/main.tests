@@ -1,6 +1,9 @@
 // These tests run the real main on a simulated machine.
 import random
 import server/scenarios { CommandResult, becomes_true, run_command, start_command }
+import ./fixtures { Stubborn }
+import ./forecast { Forecast }
+import ./ring { Cut }
 
 fn with_game(scene: fn()) { scenarios.run(main, autostart: false, scene) }
 
@@ -297,7 +300,7 @@ test "three slices of equal worth move nobody's chances" with scenarios {
 
 // What's printed from the third cake on, when the player gives these answers in it.
 fn from_third_cake(seed: Int, input: Str, cakes: Int = 3) -> Text {
-  result = run_command("--cakes {cakes} --seed {seed}", input: "{others_cakes}{input}")
+  result = run_command("--cakes {cakes} --seed={seed}", input: "{others_cakes}{input}")
   expect (result.exit_code, result.stderr) == (0, "")
   (_, some(text)) = result.stdout.cut_text("=== Cake 3 of") else panic("it was reached")
   text
@@ -606,5 +609,63 @@ test "best counts a cut that was tried without think" with scenarios {
     input = "{four_probes}{tries}best\nserve\n"
     expect best_lines(from_third_cake(4, input)) == [best_of_three]
     expect recap_of(4, input) == recap_of(4, "{three_tries}best\nserve\n")
+  })
+}
+
+type Step = try_cut(Cut) | refused | think | best
+
+// The player's own cake, as it is after `up_to_own_cut`.
+fn own_cake(seed: Int) -> round.Round {
+  var party = Party(seed), stubborn = Stubborn { spots: [2, 7, 11, 15] }
+  for _ in 0..2 { _ = party.serve(edit stubborn) }
+  party.serve(edit stubborn)
+}
+
+fn spots(cut: Cut) -> Text { "{cut.a + 1} {cut.b + 1} {cut.c + 1}" }
+
+// The sort is stable, so of equal cuts this is the one that was tried first.
+fn plain_best(own: round.Round, tried: [Cut]) -> Cut {
+  tried.sorted_by(cut => {
+    points = Forecast(own.scene, own.probes[guests.player], cut).points()
+    -F64(points.part) / F64(points.whole)
+  })[0]
+}
+
+test "best does what typing the best cut's spots would, with or without thinking" (
+  seed: Int,
+  first: Cut,
+  steps: List<Step>,
+) with scenarios {
+  own = own_cake(seed)
+  var tried: List<Cut> = [first], input = "{spots(first)}\n", by_hand = "{spots(first)}\n"
+  for step in steps + [:best] {
+    match step {
+      :try_cut(cut) => {
+        tried.push(cut)
+        input.add("{spots(cut)}\n")
+        by_hand.add("{spots(cut)}\n")
+      }
+      :refused => {
+        input.add("1 6 6\n")
+        by_hand.add("1 6 6\n")
+      }
+      :think => input.add("think\n")
+      :best => {
+        input.add("best\n")
+        by_hand.add("{spots(plain_best(own, tried))}\n")
+      }
+    }
+  }
+
+  with_game(() => {
+    text = from_third_cake(seed, "3\n8\n12\n16\n{input}serve\n")
+    expect text.contains("Scores after 3 cakes")
+    expect best_lines(text).size == input.count("best")
+
+    replies = text.split_text(next_cut_question)
+      .filter(reply => not reply.contains("chance of getting"))
+      .map(reply => if reply.starts_with("Your best") { reply.cut('\n').1 else "" } else { reply })
+    expect replies.join(next_cut_question)
+      == from_third_cake(seed, "3\n8\n12\n16\n{by_hand}serve\n")
   })
 }

@@ -31,3 +31,16 @@ expect_count 1 'Scores after 99 cakes'
 expect_count 999 'Everyone bites.'
 expect_count 999 'to an onlooker'
 expect_count 1 'Scores after 999 cakes'
+
+# Once all 816 cuts have been tried, the best so far is the best of all, however often it's asked for.
+{
+  printf '2\nc\n5\n7\na\n1\n4\n7\n10\n'
+  awk 'BEGIN {
+    for (a = 1; a <= 18; a++) for (b = a + 1; b <= 18; b++) for (c = b + 1; c <= 18; c++) print a, b, c
+    for (times = 100; times--;) print "best"
+    print "serve"
+  }'
+} > in
+"$PROGRAM" --seed 4 --cakes 3 < in > out
+expect_count 100 'Your best so far is 3 5 14, with 22.8 points to expect.'
+expect_count 1 'Scores after 3 cakes'
