@@ -61,11 +61,24 @@ pub Dialog is Player {
     // A forecast is made from just what the player was handed.
     claim before Forecast.new(seen, known, _) { seen == scene and known == probes }
 
+    // `best` only names, and the game only shows, a cut that was typed for this cake.
+    claim before thinking.best_so_far(named) { answers.cut returned some(named.cut) }
+    claim before story.cut_cake(_, _, drawn) { answers.cut returned some(drawn) }
+
+    // The cut that's served is the one that was shown last, and the last answer was to serve it.
+    claim if succeeds {
+      last story.cut_cake(_, _, drawn) returned _ and drawn == result
+    }
+
+    claim if succeeds { last answers.words returned said and said is ["serve" | "s"] }
+
     // Every cut counts toward the best, with or without `think`, since thinking changes nothing.
     var tried = List<Cut>(), shown: Cut? = none
     Console.print("\n{board.strip(scene, probes, none)}\n")
     Console.print(story.trust_before_cut(scene))
     loop {
+      invariant every cut in tried { answers.cut returned some(cut) }
+
       typed = if shown is some(cut) {
         @ask("Type serve, think or best, or try three other spots.", Forecast(scene, probes, cut))
       } else {

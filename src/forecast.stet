@@ -157,6 +157,7 @@ pub fn Forecast.points(self) -> Fraction {
 // Of these cuts, the first from which the player can expect the most points.
 pub fn best(scene: Scene, probes: [Probe], cuts: [Cut]) -> Forecast {
   require scene.cutter == player and not cuts.is_empty()
+  claim cuts.has(result.cut)
 
   var best = Forecast(scene, probes, cuts[0])
   for cut in cuts[1..] {

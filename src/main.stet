@@ -39,6 +39,11 @@ spec fn asked_for(probes: [Probe]) -> Bool {
   }
 }
 
+// If the player cut, the slices are picked from the cut that they served.
+claim before round.take_slice(seen, _, _, cut, _, _) inside round.play {
+  seen.cutter != guests.player or last Dialog.cut returned cut
+}
+
 // The cake that's shown at the crowning is the one that was just served.
 claim before story.crowning(_, served) { last Party.serve returned served }
 
