@@ -2,7 +2,7 @@
 
 A cut-and-choose game for the terminal. You and two computer guests share ring cakes, each with a hidden bean. Everyone probes a few spots in private, one of you cuts three slices, and the cutter chooses last. You score your slice's toppings by your own taste, and 30 more if it holds the bean.
 
-A cutter has to be happy with any slice, so a poor one suggests that the bean is in it, unless it's a trick. Width counts too: a slice is worth its toppings by the cutter's taste, plus its share of the crown by its width. The computer guests read your cuts that way, cut decoys of their own, and remember being fooled. When you cut, you're told how far they trust you, and can ask for a forecast before you serve. At the end you see the scores, what each cut gave away, and which cut would have served you best.
+A cutter has to be happy with any slice, so a poor one suggests that the bean is in it, unless it's a trick. Width counts too: a slice is worth its toppings by the cutter's taste, plus its share of the crown by its width. The computer guests read your cuts that way, cut decoys of their own, and remember being fooled. When you cut, you're told how far they trust you, and before you serve you can ask for a forecast, or go back to your best try. At the end you see the scores, what each cut gave away, and which cut would have served you best.
 
 ## Playing
 
@@ -17,6 +17,7 @@ Answer each question with one line:
 | probe | a spot, such as `7` |
 | cut | the spots where the three slices start, such as `1 7 13`. Try as many cuts as you like, and then type `serve` |
 | think a cut over | `think`, once you've tried one. It shows who's likely to get each slice, and the points that you can expect |
+| go back to your best cut | `best`, once you've tried one. Of the cuts that you've tried on this cake, with or without `think`, it goes back to the one with the most points to expect |
 | pick | `a`, `b` or `c` |
 | see the rules, or leave | `help` or `quit` |
 
@@ -39,6 +40,8 @@ Each rule is followed by where its proof stops.
 - **What would have happened.** The replay in which nobody reads the cut never gives one slice to two guests. If the player chose first, that pick stands, and each computer guest picks from what would be left, by their own probes and tastes. That the recap's sentences report that replay is only tested.
 - **A forecast doesn't peek.** It's made from just the player's own probes and what the table can see. The recap's sentence about the best cut is the same wherever the bean was, among the spots that those probes allow, and whatever the guests felt or picked.
 - **What happens was never forecast at 0%.** That goes for who gets each slice, whether the player is crowned and whether the guests are fooled. Nor is what doesn't happen forecast at 100%. A chance is only written as 0% if it's nothing, and as 100% if it's certain. The proof supposes that a table of what a guest may have felt leaves out no turn with the knife, which a test shows by trying them all. How big the chances are, the expected points, and that each is printed in its right place are only tested.
+- **Going back.** `best` only ever goes back to a cut that the player typed for this cake. That it's the best of them, and the first of equals, is only tested.
+- **Serving.** When the player cuts, the slices are picked from the cut that was last drawn for them, and only if their last answer was `serve` or `s`. That the drawing is printed, and is true to the cut, is only tested.
 
 The proofs stop short of the text on the screen, and they don't say that a cake is ever finished, or that the game can't crash. They rely on a lookup of a guest's liking for a topping, which is only tested.
 
@@ -46,11 +49,11 @@ The proofs stop short of the text on the screen, and they don't say that a cake 
 
 Besides what's named above:
 
-- That the player's own probes, cut and pick are the ones that are played.
+- That the player's own probes and pick are the ones that are played, and that a typed cut is read as the right spots.
 - That computer guests act the same when only the player's probes differ, or when the bean is moved and their own knives can't tell.
 - Which cut computer guests choose, and how often they try a trick.
 - That a forecast's numbers agree with a plain version, and with how real cakes turn out.
-- That the forecast is for the last cut that was tried, and that thinking changes nothing else in a party.
+- That the forecast is for the last cut that was tried, and that thinking changes nothing else in a party, including where `best` goes.
 - That the recap finds the best cut, and that 99 cakes take under two seconds.
 - The rest of the recap, and all that's read and printed.
 - That a party can be played to its end, whatever else is typed, and that a seed repeats it.
