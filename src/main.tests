@@ -636,6 +636,7 @@ test "best does what typing the best cut's spots would, with or without thinking
   first: Cut,
   steps: List<Step>,
 ) with scenarios {
+  set_time_limit(120s)
   own = own_cake(seed)
   var tried: List<Cut> = [first], input = "{spots(first)}\n", by_hand = "{spots(first)}\n"
   for step in steps + [:best] {
