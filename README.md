@@ -23,39 +23,38 @@ Answer each question with one line:
 
 ## What's proved
 
-Each rule is followed by where its proof stops.
+The proofs stop short of the keyboard and the screen. For every rule here, it's only tested that what you type is read correctly, that your own probes and pick are the ones played, and that what's printed is true to the game. Each rule also names any other part of it that's only tested.
 
 - **The slices.** The three slices cover the whole cake, and no two overlap. Everyone gets a different one, which is the one that was chosen in their turn. Choosing starts at the cutter's left, and the cutter is last.
 - **The crown.** Exactly one slice holds the bean, and the guest who gets it is the one who's crowned.
 - **The bean.** In every cake of a party, the bean is found where that cake was baked with it, and every probe felt it truthfully. That baking can put it in any spot is only tested.
 - **A computer guest's pick.** No computer guest passes over a slice that it expects more points from, by its own tastes and beliefs. Those beliefs come from its own probes, and from reading the cut with its own trust in the cutter. No cut, however misleading, makes it rule out a spot that its probes allow, or believe in one that they don't.
 - **Reading a cut.** Whatever a reader has felt, and however much they trust the cutter, a cut never raises their chance for a slice that's worth an even share or more. A cut into three slices of equal worth changes nobody's chances, and no computer guest's pick. A slice counts as suspicious just when it's worth under half of an even share. That a poor slice does draw belief, and how much, is only tested.
-- **Trust.** However long the party, each seat acts on its own trust in the cutter, which has moved by the rule in NOTES.md once for each of that cutter's earlier cuts, and for nobody else's. It never falls below where it started unless that cutter has cut a suspicious slice with the bean elsewhere, which an honest cutter can do too. Where it starts is only tested.
-- **Computer guests don't peek.** To probe, cut or pick, a computer guest is handed no probes but its own, and otherwise only what the table can see, and dice that nobody else's probes can affect. What it decides is what's played, with no second try. The dice come from the same seed as the cake, and that they give nothing away about the bean is only tested.
-- **Nor does the player.** While a cake is played, the only probes that reach the player are real ones, at spots that they asked for.
-- **Turns with the knife.** A guest probes until they've used their allowance or their probes leave one spot for the bean, and no longer. A computer guest only tries a spot that leaves the fewest possible spots at worst. Counting those spots is only tested, as is that each such probe is equally likely. That the allowance is four for the cutter and two for the others is only tested.
+- **Trust.** However long the party, each computer guest acts on its own trust in the cutter. Only that cutter's earlier cuts have moved it, once each, by the rule in NOTES.md. It never falls below where it started unless that cutter has cut a suspicious slice with the bean elsewhere, which an honest cutter can do too. Where it starts is only tested.
+- **Computer guests don't peek.** To probe, cut or pick, a computer guest is handed just its own probes, what the table can see, and random numbers that nobody else's probes can affect. What it decides is what's played, with no second try. Those numbers come from the same seed as the cake, and it's only tested that they give nothing away about the bean.
+- **You can't peek either.** While a cake is played, the only probes that reach you are real ones, at spots that you asked for.
+- **Probing.** A guest probes until they've used their allowance or know where the bean is, and no longer. A computer guest only tries a spot that, at worst, leaves the fewest places for the bean. Three things are only tested: counting those places, that equally good spots are equally likely, and that the allowance is four for the cutter and two for the others.
 - **Tricks.** A computer cutter who has felt only crumbs plans no trick, and never plans a decoy at a spot where its probes allow the bean. That the cut fits the plan is only tested.
 - **Scores.** A guest scores their own slice's toppings by their own taste, and the crown's points if it holds the bean. Scores add up from cake to cake, and the winners are just those with the best score.
-- **The recap's verdicts.** A cut is only said to hint at the bean, or to give it away, if the bean's slice gained more of the onlooker's belief than any other. It's only said to point the wrong way if an empty slice gained more. Working out those gains, and how big they have to be, is only tested.
-- **What would have happened.** The replay in which nobody reads the cut never gives one slice to two guests. If the player chose first, that pick stands, and each computer guest picks from what would be left, by their own probes and tastes. That the recap's sentences report that replay is only tested.
-- **A forecast doesn't peek.** It's made from just the player's own probes and what the table can see. The recap's sentence about the best cut is the same wherever the bean was, among the spots that those probes allow, and whatever the guests felt or picked.
-- **What happens was never forecast at 0%.** That goes for who gets each slice, whether the player is crowned and whether the guests are fooled. Nor is what doesn't happen forecast at 100%. A chance is only written as 0% if it's nothing, and as 100% if it's certain. The proof supposes that a table of what a guest may have felt leaves out no turn with the knife, which a test shows by trying them all. How big the chances are, the expected points, and that each is printed in its right place are only tested.
-- **Going back.** `best` only ever goes back to a cut that the player typed for this cake. That it's the best of them, and the first of equals, is only tested.
-- **Serving.** When the player cuts, the slices are picked from the cut that was last drawn for them, and only if their last answer was `serve` or `s`. That the drawing is printed, and is true to the cut, is only tested.
+- **The recap's verdicts.** A cut is only said to hint at the bean, or to give it away, if it would draw more of an onlooker's belief to the bean's slice than to any other. It's only said to point the wrong way if it would draw more to an empty slice. How much it draws, and how much each verdict takes, is only tested.
+- **What would have happened.** The recap replays the picks as if nobody had read the cut. That replay never gives one slice to two guests. If you chose first, that pick stands, and each computer guest picks from what would be left, by their own probes and tastes.
+- **A forecast doesn't peek.** It's made from just your own probes and what the table can see. The recap's sentence about the best cut is the same wherever the bean was, among the spots that those probes allow, and whatever the guests felt or picked.
+- **What happens was never forecast at 0%.** Nor was what doesn't happen forecast at 100%. That goes for who gets each slice, whether you're crowned and whether the guests are fooled. A forecast never rounds a chance to 0% or 100%. The proof takes two things from tests: that `think` uses the same cake, guests, trust, probes and cut that are then played, and that the game's list of ways that a guest may have probed is complete. How big the chances are, and the expected points, are only tested.
+- **Going back.** `best` only ever goes back to a cut that you tried on this cake. That it's the best of them, and the first of equals, is only tested.
+- **Serving.** When you cut, the slices are picked from the cut that was shown last, and only if your last answer was read as `serve` or `s`.
 
-The proofs stop short of the text on the screen, and they don't say that a cake is ever finished, or that the game can't crash. They rely on a lookup of a guest's liking for a topping, which is only tested.
+The proofs don't say that a cake is ever finished, or that the game can't crash. They rely on a lookup of a guest's liking for a topping, which is only tested.
 
 ## What's only tested
 
 Besides what's named above:
 
-- That the player's own probes and pick are the ones that are played, and that a typed cut is read as the right spots.
-- That computer guests act the same when only the player's probes differ, or when the bean is moved and their own knives can't tell.
+- That computer guests act the same when only your probes differ, or when the bean is moved and their own knives can't tell.
 - Which cut computer guests choose, and how often they try a trick.
 - That a forecast's numbers agree with a plain version, and with how real cakes turn out.
-- That the forecast is for the last cut that was tried, and that thinking changes nothing else in a party, including where `best` goes.
+- That thinking changes nothing else in a party, including where `best` goes.
 - That the recap finds the best cut, and that 99 cakes take under two seconds.
-- The rest of the recap, and all that's read and printed.
+- The rest of the recap.
 - That a party can be played to its end, whatever else is typed, and that a seed repeats it.
 - That reading the cuts scores more than ignoring them, over 300 simulated parties.
 
