@@ -1,7 +1,7 @@
 # Notes
 
 ## Open questions
-- Should `best` pass over a cut that the player tried but never typed `think` for? It was asked to choose among "the cuts that I've thought over". But then a `think` could change which cut `best` and `serve` lead to, and so the picks and scores, against rule 11. So every cut that was tried counts. To count only those that were forecast, rule 11 would need an exception, and `best` would need something to say when there are none.
+None.
 
 ## Rules that must always hold
 1. The slices cover the whole cake, and no two overlap.
@@ -14,7 +14,7 @@
 8. Reading a cut never raises anyone's chance for a slice that's worth an even share or more. A cut into three slices of equal worth changes nobody's mind.
 9. A forecast doesn't peek. It's the same wherever the bean really is, among the spots that the player's probes allow, and whatever the guests really felt.
 10. What then happens was never forecast at 0%.
-11. Thinking changes nothing that anyone does or scores.
+11. Thinking changes nothing that anyone does or scores, with no exception.
 12. `best` only ever goes back to a cut that the player tried in this cake.
 13. The cut that's served is the one that was shown last, and it's served only when the player says so.
 
@@ -27,10 +27,10 @@
 - `--cakes` has to be a multiple of three, since the cutter is at a disadvantage.
 - A slice's worth is its toppings by the cutter's taste, plus 5/3 of a point a spot, unrounded, which is its share of the crown's 30. Nobody's probes come into it. An even share is a third of the three slices' worth.
 - A slice draws the reader's trust, times the fraction of an even share that its worth lacks. Fractions that add up to more than one are scaled down to one. What a slice draws is spread over its spots, the rest is spread over the ring, and the reader's own probes then rule spots out. The choosers, a computer cutter who foresees their picks, and the recap's onlooker all read a cut this way.
-- Belief is kept in whole 18,000ths, so a printed chance can be one point off the exact one.
+- Belief is kept in whole 18,000ths, and the rounded belief is the guest's own. So a printed chance can be one point off the exact one, and the rounding can also settle a tie or a near tie between slices. A forecast follows what the guest really does.
 - Computer guests learn nothing about the bean from others' picks.
 - A slice that's worth under half of an even share is suspicious, and the game points it out. If the bean was in such a slice, trust in that cutter rises halfway to 90%. If it was elsewhere, trust halves.
-- A computer guest who values two slices equally takes the earlier letter.
+- A computer guest who values two slices equally, by that rounded belief, takes the earlier letter.
 - A computer cutter who has felt only crumbs cuts honestly. So does one who expects to be left with their own decoy.
 - The recap judges a cut by how it would move an onlooker who has no probes, and trusts it 80%. A cut "hinted at the bean" if it added 10 points to the chance of the bean's slice, and "gave the bean away" at 25, provided that no empty slice gained as much. If one did, it "pointed two ways", or "the wrong way" if that slice gained 20 more. Below 10, it "pointed the wrong way" if an empty slice gained 20, and otherwise "gave little away".
 - What the recap says would have happened comes from one replay of the picks, in order, in which no computer guest reads the cut. They keep their probes, tastes and rule for ties, and if the player chose before them, that pick stands.

@@ -416,6 +416,17 @@ test "a forecast can be certain" with scenarios {
   })
 }
 
+// Unrounded, B and C would be worth the same to Anton, and he'd take the earlier.
+test "rounded belief can settle a tie, and the forecast follows it" with scenarios {
+  with_game(() => {
+    text = from_third_cake(19, "3\n8\n8 11 17\nthink\nserve\n")
+    [forecast] = forecasts(text) else panic("there was one")
+    expect forecast.contains("Anton 90% 0% 10%")
+    expect forecast.contains("You can expect 8.0 points.")
+    expect text.contains("Anton takes C.\nMarta takes A.\n")
+  })
+}
+
 test "a cut that's refused leaves the last one to think over" with scenarios {
   with_game(() => {
     text = from_third_cake(21, "7\n1 6 11\n1 6 6\nthink\nthink\nserve\n")
