@@ -514,6 +514,45 @@ test "the recap goes by the trust that the player had then, even if they never t
 // With seed 4, these leave the third cake's bean at 2 or 18.
 const four_probes = "1\n4\n7\n10\n"
 
+test "a mild bluff can talk a guest out of the bean, and costs no trust" with scenarios {
+  with_game(() => {
+    input = "{four_probes}3 7 14\nthink\nserve\n"
+    text = from_third_cake(4, input)
+    expect text.contains("You can expect 15.6 points.")
+    expect text.contains("Felix takes A.\nAnton takes C.\n")
+    expect recap_of(4, input).contains("The cut talked Felix out of C and into A.")
+    for absent in ["poor slice", "fooled", "now trusts"] { expect not text.contains(absent) }
+  })
+}
+
+test "a bold bluff is pointed out, and costs trust" with scenarios {
+  with_game(() => {
+    text = from_third_cake(4, "{four_probes}3 6 14\nthink\nserve\n")
+    expect text.contains("Without the bean, A would be a poor slice for you.")
+    expect text.contains("The chance that they'll feel fooled is 100%.")
+
+    (_, some(after_scores)) = text.cut_text("score so far\n") else panic("it was served")
+    expect after_scores.lines()[3..5] == ["", "Felix now trusts your cuts 37%, and Anton 40%."]
+  })
+}
+
+test "the welcome and the help both say when trust moves" (seed: Int) with scenarios {
+  with_game(() => {
+    text = run_command("--cakes 3 --seed={seed}", input: "help\n").stdout
+    expect text.lines().all(line => line.size < 80)
+
+    [welcome, reply, _] = text.split_text("\n> ").list() else panic("it asked twice")
+    for part in [welcome, reply] {
+      said = part.words().list().join(" ")
+      expect said.contains("Trust moves only when the game has pointed out a poor slice")
+      expect said.contains("trust that cutter more if the bean was in such a slice")
+      expect said.contains("Otherwise they feel fooled and trust the cutter less")
+      expect said.contains("A milder cut can still sway them, and costs no trust.")
+      expect not said.contains("remember being fooled")
+    }
+  })
+}
+
 fn thinking_over(cuts: [Str]) -> Text { cuts.map(cut => "{cut}\nthink\n").join("") }
 
 fn best_lines(text: Str) -> List<Text> {
