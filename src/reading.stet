@@ -141,6 +141,10 @@ pub fn trust_after(trust: Trust, cutter: Appetite, cut: Cut, bean: Spot) -> Trus
       trust
     }
 
+  // Whatever the amounts, trust goes the way that the help says it does.
+  claim (result > trust) == (is_suspicious(cutter, cut, cut.slice_at(bean)) and trust < max_trust)
+  claim (result < trust) == (is_trick(cutter, cut, bean) and trust > 0)
+
   suspects = suspicious_slices(cutter, cut)
   if suspects.is_empty() { return trust }
   if suspects.has(cut.slice_at(bean)) { (trust + max_trust).ceil_div(2) } else { trust / 2 }

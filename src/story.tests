@@ -39,6 +39,55 @@ test "a slice is pointed out if it's poor by the cutter's taste" {
   expect not cut_cake(scene_with(2), [], cherries).contains("poor slice")
 }
 
+// What one served cut did to one guest's trust. `poor` is the slices that the game pointed out.
+data Aftermath { poor: List<Slice>, bean_slice: Slice, before: Trust, after: Trust }
+
+// What each of the help's sentences about trust promises. A new one needs an arm of its own.
+fn is_true_of(sentence: Str, aftermath: Aftermath) -> Bool {
+  Aftermath { poor, bean_slice, before, after } = aftermath
+  match sentence {
+    "Trust moves only when the game has pointed out a poor slice in the cut that's served" =>
+      after == before or not poor.is_empty()
+    "The guests then trust that cutter more if the bean was in such a slice, up to 90%" =>
+      not poor.has(bean_slice) or before < after <= 90 or before == after == 90
+    "Otherwise they feel fooled and trust the cutter less, down to 0%" =>
+      poor.is_empty() or poor.has(bean_slice) or after < before or before == after == 0
+    "A milder cut can still sway them, and costs no trust" => not poor.is_empty() or after >= before
+    else => panic("nothing checks this promise: {sentence}")
+  }
+}
+
+fn help_on_trust() -> List<Text> {
+  sentences = help.split('.').map(sentence => sentence.words().list().join(" "))
+  sentences.filter(sentence => {
+    ["trust", "fool", "remember", "believe"].any(word => sentence.lower_ascii().contains(word))
+  })
+}
+
+fn pointed_out(shown: Str) -> List<Slice> {
+  (before, some(_)) = shown.cut_text(" would be a poor slice") else return []
+  letters = before.cut_last('\n').1 else panic("the cake is drawn first")
+  Slice.all.filter(slice => letters.contains(slice.letter))
+}
+
+test "all that the help says about trust is true of every cut" (scene: Scene, trust: Trust) {
+  set_time_limit(120s)
+  promises = help_on_trust()
+  expect not promises.is_empty()
+
+  appetite = scene.appetite(scene.cutter)
+  for cut in ring.all_cuts() {
+    poor = pointed_out(cut_cake(scene, [], cut))
+    for bean_slice in Slice.all {
+      for before in [0, trust, reading.max_trust] {
+        after = reading.trust_after(before, appetite, cut, cut.start(bean_slice))
+        aftermath = Aftermath { poor, bean_slice, before, after }
+        for promise in promises { expect is_true_of(promise, aftermath) }
+      }
+    }
+  }
+}
+
 test "the cutter, the crown and the scores are announced as they were played" (seed: Int) {
   var party = Party(seed), stubborn = Stubborn {}, totals = [0, 0, 0]
   (left, right) = (party.guests.rivals[0].title, party.guests.rivals[1].title)
