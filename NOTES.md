@@ -17,6 +17,7 @@ None.
 11. Thinking changes nothing that anyone does or scores, with no exception.
 12. `best` only ever goes back to a cut that the player tried in this cake.
 13. The cut that's served is the one that was shown last, and it's served only when the player says so.
+14. What the help says about trust is true of every cut.
 
 ## Other rules
 - The cake has 18 spots. The cutter probes up to four and the others up to two, and a guest stops once they know where the bean is.

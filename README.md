@@ -2,7 +2,11 @@
 
 A cut-and-choose game for the terminal. You and two computer guests share ring cakes, each with a hidden bean. Everyone probes a few spots in private, one of you cuts three slices, and the cutter chooses last. You score your slice's toppings by your own taste, and 30 more if it holds the bean.
 
-A cutter has to be happy with any slice, so a poor one suggests that the bean is in it, unless it's a trick. Width counts too: a slice is worth its toppings by the cutter's taste, plus its share of the crown by its width. The computer guests read your cuts that way, cut decoys of their own, and remember being fooled. When you cut, you're told how far they trust you, and before you serve you can ask for a forecast, or go back to your best try. At the end you see the scores, what each cut gave away, and which cut would have served you best.
+A cutter has to be happy with any slice, so a poor one suggests that the bean is in it, unless it's a trick. Width counts too: a slice is worth its toppings by the cutter's taste, plus its share of the crown by its width. The computer guests read your cuts that way, and cut decoys of their own.
+
+Trust moves only when the game has pointed out a poor slice in the cut that's served. The guests then trust that cutter more if the bean was in such a slice, up to 90%. Otherwise they feel fooled and trust the cutter less, down to 0%. A milder cut can still sway them, and costs no trust.
+
+When you cut, you're told how far the guests trust you, and before you serve you can ask for a forecast, or go back to your best try. At the end you see the scores, what each cut gave away, and which cut would have served you best.
 
 ## Playing
 
@@ -30,7 +34,7 @@ The proofs stop short of the keyboard and the screen. For every rule here, it's 
 - **The bean.** In every cake of a party, the bean is found where that cake was baked with it, and every probe felt it truthfully. That baking can put it in any spot is only tested.
 - **A computer guest's pick.** No computer guest passes over a slice that it expects more points from, by its own tastes and beliefs. Those beliefs come from its own probes, and from reading the cut with its own trust in the cutter. No cut, however misleading, makes it rule out a spot that its probes allow, or believe in one that they don't.
 - **Reading a cut.** Whatever a reader has felt, and however much they trust the cutter, a cut never raises their chance for a slice that's worth an even share or more. A cut into three slices of equal worth changes nobody's chances, and no computer guest's pick. A slice counts as suspicious just when it's worth under half of an even share. That a poor slice does draw belief, and how much, is only tested.
-- **Trust.** However long the party, each computer guest acts on its own trust in the cutter. Only that cutter's earlier cuts have moved it, once each, by the rule in NOTES.md. It never falls below where it started unless that cutter has cut a suspicious slice with the bean elsewhere, which an honest cutter can do too. Where it starts is only tested.
+- **Trust.** However long the party, each computer guest acts on its own trust in the cutter. Only that cutter's earlier cuts have moved it, once each, by the rule in NOTES.md. It never falls below where it started unless that cutter has cut a suspicious slice with the bean elsewhere, which an honest cutter can do too. A cut raises it just when the bean was in a suspicious slice, unless it's at 90% already. A cut lowers it just when there was such a slice and the bean was in none, unless it's at 0%. Three things are only tested: where it starts, that the slices that the game points out are the suspicious ones, and that the help's words match this rule.
 - **Computer guests don't peek.** To probe, cut or pick, a computer guest is handed just its own probes, what the table can see, and random numbers that nobody else's probes can affect. What it decides is what's played, with no second try. Those numbers come from the same seed as the cake, and it's only tested that they give nothing away about the bean.
 - **You can't peek either.** While a cake is played, the only probes that reach you are real ones, at spots that you asked for.
 - **Probing.** A guest probes until they've used their allowance or know where the bean is, and no longer. A computer guest only tries a spot that, at worst, leaves the fewest places for the bean. Three things are only tested: counting those places, that equally good spots are equally likely, and that the allowance is four for the cutter and two for the others.

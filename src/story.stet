@@ -42,9 +42,14 @@ pub const help = """
 
   A cutter has to be happy with any slice. So if one is poor by the cutter's
   own taste, perhaps the bean makes up for it. Or perhaps that's a trick. The
-  others read your cuts in the same way, and remember being fooled.
+  others read your cuts in the same way.
   A narrow slice looks poorer than a wide one with the same points, since it
   has less chance of the bean.
+
+  Trust moves only when the game has pointed out a poor slice in the cut that's
+  served. The guests then trust that cutter more if the bean was in such a
+  slice, up to {reading.max_trust}%. Otherwise they feel fooled and trust the cutter less, down
+  to 0%. A milder cut can still sway them, and costs no trust.
 
   Once you've tried a cut of your own, type think to see who is likely to get
   each slice, and what you'd score on average. It costs nothing. Type best to
