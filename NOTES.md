@@ -16,7 +16,7 @@ None.
 10. What then happens was never forecast at 0%.
 11. Thinking changes nothing that anyone does or scores, with no exception.
 12. `best` only ever goes back to a cut that the player tried in this cake.
-13. The cut that's served is the one that was shown last, and it's served only when the player says so.
+13. The cut that's served is the one that was shown last, and it's served only by a line that the player typed whose one word is `serve` or `s`.
 14. What the help says about trust is true of every cut.
 
 ## Other rules
@@ -45,7 +45,7 @@ None.
 - A forecast's chances are rounded to whole percents, and its points to one decimal, halves up. Only the impossible is 0% and only the certain is 100%. Any other chance that would round to those is `<1%` or `>99%`.
 - For each cake that the player cut, the recap says what they could expect from that cut and from the best of all 816, by the probes and the trust that they had then. Ties go to the lowest first spot, then the second, then the third. If no cut beats theirs, it says so. Cuts are compared unrounded, so a better one can show the same points.
 - Guests who tie for the best score share the win.
-- Answers may be in either case, and commas count as spaces. `h` or `?` is short for `help`, `s` for `serve`, and `t` for `think`. `best` has no short form, since `b` picks a slice.
+- Answers may be in either case, and commas count as spaces, as do tabs, carriage returns and form feeds. `h` or `?` is short for `help`, `s` for `serve`, and `t` for `think`. `best` has no short form, since `b` picks a slice.
 - `q` alone prints "Type quit to go home." and asks the same question again. It uses up no probe, and a cut that was being tried can still be served.
 - Quitting, or the end of the input, shows the recap of the finished cakes, names no winner and exits with 0. If the input can't be read, the game says why and exits with 1, with no recap.
 - A seed fixes the guests and the cakes. With the same answers, it repeats the whole party.

@@ -343,6 +343,7 @@ test "trust carries over, and isn't told after a cake that leaves it alone" with
 }
 
 const next_cut_question = "> Type serve, think or best, or try three other spots.\n"
+const cut_refusal = "A cut is three different numbers from 1 to 18.\n"
 const think_hint = "You can think over a cut of your own, once you've tried one.\n"
 
 // Each forecast in the text, up to the question that follows it, with single spaces between its
@@ -616,9 +617,8 @@ test "best can be in either case and shows the same cut again, but b isn't short
     text = from_third_cake(21, "7\n1 6 11\nthink\n1 6 6\n BEST \nbest\nb\nserve\n")
     replies = text.split_text(next_cut_question).list()
     (_, some(shown)) = replies[0].cut_text(first_cut_question) else panic("it was asked")
-    refusal = "A cut is three different numbers from 1 to 18.\n"
     gone_back = "Your best so far is 1 6 11, with 13.7 points to expect.\n{shown}"
-    expect replies[2..6] == [refusal, gone_back, gone_back, refusal]
+    expect replies[2..6] == [cut_refusal, gone_back, gone_back, cut_refusal]
     expect replies[6].starts_with("Odile takes C.\nAnton takes B.\n")
   })
 }
@@ -718,5 +718,59 @@ test "best does what typing the best cut's spots would, with or without thinking
       .map(reply => if reply.starts_with("Your best") { reply.cut('\n').1 else "" } else { reply })
     expect replies.join(next_cut_question)
       == from_third_cake(seed, "3\n8\n12\n16\n{by_hand}serve\n")
+  })
+}
+
+const one_try = "{four_probes}1 5 9\n"
+
+test "a stray Enter is refused, and another cut can still be served" with scenarios {
+  with_game(() => {
+    input = "{one_try}\n14 3 5\nserve\n"
+    expect from_third_cake(4, input).split_text(next_cut_question).list()[1] == cut_refusal
+    expect recap_of(4, input)
+      .contains("You could expect 22.8 points from this cut, and no cut was better.")
+  })
+}
+
+test "no line that's only like serve serves the cut" with scenarios {
+  with_game(() => {
+    slips = "\n   \n,\n\r\ny\nyes\nok\nser\nserved\nserve now\ns s\n1 5 9 serve\n"
+    text = from_third_cake(4, "{one_try}{slips}quit\n")
+    expect text.split_text(next_cut_question).list()[1..13] == [cut_refusal; 12]
+    expect text.contains("=== Scores after 2 cakes ===")
+    expect text.replace("{cut_refusal}{next_cut_question}", "")
+      == from_third_cake(4, "{one_try}quit\n")
+  })
+}
+
+test "serve and s can be in either case, with spaces and commas around them" with scenarios {
+  with_game(() => {
+    text = from_third_cake(4, "{one_try}{each(" S ", "SERVE,")}\n")
+    (_, some(after_scores)) = text.cut_text("score so far\n") else panic("it was served")
+    expect after_scores.lines()[3..5] == ["", "Felix now trusts your cuts 83%, and Anton 85%."]
+  })
+}
+
+table Gap | typed: Str {
+  space   | " "
+  comma   | ","
+  tab     | "\t"
+  cr      | "\r"
+}
+
+test "any line whose one word is serve or s does serve the cut" (
+  before: List<Gap>,
+  is_short: Bool,
+  capitals: [Bool; 5],
+  after: List<Gap>,
+) with scenarios {
+  var line = before.map(gap => gap.typed).join("")
+  for at, letter in (if is_short { "s" } else { "serve" }).bytes {
+    line.push_char(Char(if capitals[at] { letter.upper_ascii() } else { letter }))
+  }
+
+  line.add(after.map(gap => gap.typed).join(""))
+  with_game(() => {
+    expect from_third_cake(4, "{one_try}{line}\n") == from_third_cake(4, "{one_try}serve\n")
   })
 }
