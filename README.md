@@ -27,7 +27,7 @@ Answer each question with one line:
 
 ## What's proved
 
-The proofs stop short of the keyboard and the screen. For every rule here, it's only tested that what you type is read correctly, that your own probes and pick are the ones played, and that what's printed is true to the game. Each rule also names any other part of it that's only tested.
+Except for the line that serves your cut, the proofs stop short of the keyboard and the screen. For every rule here, it's only tested that the rest of what you type is read correctly, that your own probes and pick are the ones played, and that what's printed is true to the game. Each rule also names any other part of it that's only tested.
 
 - **The slices.** The three slices cover the whole cake, and no two overlap. Everyone gets a different one, which is the one that was chosen in their turn. Choosing starts at the cutter's left, and the cutter is last.
 - **The crown.** Exactly one slice holds the bean, and the guest who gets it is the one who's crowned.
@@ -45,7 +45,7 @@ The proofs stop short of the keyboard and the screen. For every rule here, it's 
 - **A forecast doesn't peek.** It's made from just your own probes and what the table can see. The recap's sentence about the best cut is the same wherever the bean was, among the spots that those probes allow, and whatever the guests felt or picked.
 - **What happens was never forecast at 0%.** Nor was what doesn't happen forecast at 100%. That goes for who gets each slice, whether you're crowned and whether the guests are fooled. A forecast never rounds a chance to 0% or 100%. The proof takes two things from tests: that `think` uses the same cake, guests, trust, probes and cut that are then played, and that the game's list of ways that a guest may have probed is complete. How big the chances are, and the expected points, are only tested.
 - **Going back.** `best` only ever goes back to a cut that you tried on this cake. That it's the best of them, and the first of equals, is only tested.
-- **Serving.** When you cut, the slices are picked from the cut that was shown last, and only if your last answer was read as `serve` or `s`.
+- **Serving.** When you cut, the slices are picked from the cut that was shown last, and only if the last line that the game read from you has the one word `serve` or `s`, in either case, with nothing but white space and commas around it. That such a line always does serve a cut that you've tried is only tested.
 
 The proofs don't say that a cake is ever finished, or that the game can't crash. They rely on a lookup of a guest's liking for a topping, which is only tested.
 

@@ -1,9 +1,31 @@
 // Reads what the player types.
+part proofs/answers
+
 import ./ring { Cut, Slice, Spot }
 
 // The words of a line, in lower case. Commas count as spaces.
 pub fn words(line: [u8]) -> List<Text> {
+  // A line is only read as one plain word if that word is all that was typed.
+  claim if result is [word] and word.is_ascii() { is_only_word(word, line) } by {
+    if result is [only] and only.is_ascii() { only_word_was_typed(only, line) }
+  }
+
   line.utf8_lossy().lower_ascii().replace(",", " ").words().map(word => "{word}")
+}
+
+// Whether the line is this word, in either case, with nothing but spaces and commas around it.
+pub spec fn is_only_word(word: [u8], line: [u8]) -> Bool {
+  any start in 0..=line.size - word.size { stands_alone(word, line, start) }
+}
+
+spec fn stands_alone(word: [u8], line: [u8], start: Int) -> Bool {
+  every at, byte in line {
+    if start <= at < start + word.size {
+      byte.lower_ascii() == word[at - start]
+    } else {
+      byte.is_space() or byte == ','
+    }
+  }
 }
 
 fn numbered_spot(word: Str) -> Spot? {

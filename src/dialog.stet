@@ -65,12 +65,16 @@ pub Dialog is Player {
     claim before thinking.best_so_far(named) { answers.cut returned some(named.cut) }
     claim before story.cut_cake(_, _, drawn) { answers.cut returned some(drawn) }
 
-    // The cut that's served is the one that was shown last, and the last answer was to serve it.
+    // The cut that's served is the one that was shown last.
     claim if succeeds {
       last story.cut_cake(_, _, drawn) returned _ and drawn == result
     }
 
-    claim if succeeds { last answers.words returned said and said is ["serve" | "s"] }
+    // It's only served if the last line that the player typed has the one word serve or s.
+    claim if succeeds {
+      last io.Reader.read_line returned some(line)
+        and (answers.is_only_word("serve", line) or answers.is_only_word("s", line))
+    }
 
     // Every cut counts toward the best, with or without `think`, since thinking changes nothing.
     var tried = List<Cut>(), shown: Cut? = none

@@ -44,6 +44,9 @@ claim before round.take_slice(seen, _, _, cut, _, _) inside round.play {
   seen.cutter != guests.player or last Dialog.cut returned cut
 }
 
+// Input is only taken a whole line at a time, so that part of a line can't pass for an answer.
+claim never uses Stdin except [io.stdin, io.Reader.read_line]
+
 // The cake that's shown at the crowning is the one that was just served.
 claim before story.crowning(_, served) { last Party.serve returned served }
 
