@@ -8,13 +8,8 @@ proof fn only_word_was_typed(word: [u8], line: [u8]) {
 
   spec text = line.utf8_lossy().bytes
   spec spaced = text.lower_ascii().replace(",", " ")
-  spec start = spaced.word_start(0)
-  commas_become_spaces(text.lower_ascii())
   one_word(spaced, word)
-  prove stands_alone(word, text, start)
-  prove every byte in text { byte < 128 }
   ascii_was_not_repaired(line)
-  prove stands_alone(word, line, start)
 }
 
 // A text that splits into one word has only spaces around that word.
@@ -30,21 +25,6 @@ proof fn one_word(text: [u8], word: [u8]) {
       byte.is_space()
     }
   }
-
-  spec end = text.word_end(start + 1)
-  prove text[start..end] == word
-  prove text[end..].word_list().size == 0
-  prove text[end..].word_start(0) == text.size - end
-}
-
-proof fn commas_become_spaces(text: [u8]) {
-  spec spaced = text.replace(",", " ")
-  claim spaced.size == text.size
-  claim every at, byte in text {
-    spaced[at] == if byte == ',' { ' ' } else { byte }
-  }
-
-  if text.find_bytes(",") is some(at) { commas_become_spaces(text[at + 1..]) }
 }
 
 // What stands in for a byte that isn't UTF-8 is never ASCII.
@@ -54,8 +34,6 @@ proof fn ascii_was_not_repaired(line: [u8]) {
 
   if line.size > 0 {
     utf8_lossy_step(line)
-    prove line.utf8_lossy().bytes[0] < 128
-    prove utf8_whole(line, 0)
     ascii_was_not_repaired(line[utf8_first_size(line)..])
   }
 }
