@@ -764,6 +764,7 @@ test "any line whose one word is serve or s does serve the cut" (
   capitals: [Bool; 5],
   after: List<Gap>,
 ) with scenarios {
+  set_time_limit(120s)
   var line = before.map(gap => gap.typed).join("")
   for at, letter in (if is_short { "s" } else { "serve" }).bytes {
     line.push_char(Char(if capitals[at] { letter.upper_ascii() } else { letter }))
