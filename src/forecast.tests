@@ -13,7 +13,7 @@ fn dealt(seed: Int, trust: [Trust; seat_count]) -> (Scene, Cake) {
   (Scene { guests: Party(seed).guests, toppings: baked.toppings, cutter: player, trust }, baked)
 }
 
-// What follows is the rule in NOTES.md, worked out in floats, one probe and one pick at a time.
+// What follows is "A forecast" in NOTES.md, worked out in floats, one probe and one pick at a time.
 
 fn plain_best_probes(probes: [Probe]) -> List<Spot> {
   worst = ring.all_spots.map(spot => {

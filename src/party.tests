@@ -58,7 +58,7 @@ test "a wide slice with poor toppings and no bean costs the cutter no trust" {
   }
 }
 
-// The rule for trust in NOTES.md, worked out one spot at a time.
+// "Worth" and "Trust" in NOTES.md, worked out one spot at a time.
 fn plain_trust_after(trust: Int, past: Round) -> Int {
   tastes = past.scene.guests.tastes[past.scene.cutter]
   var shares = [0, 0, 0]  // These are in thirds of a point.

@@ -39,7 +39,7 @@ test "a cutter who likes nothing is read by width alone" {
   expect chances(read_cut([0; spot_count], sliver, 90), sliver) == [76, 11, 13]
 }
 
-// The rule for reading a cut in NOTES.md, worked out in floats. This returns each spot's chance.
+// "Reading a cut" in NOTES.md, worked out in floats. This returns each spot's chance.
 fn plain_reading(cutter: Appetite, cut: Cut, trust: Trust) -> List<F64> {
   var worths = [0.0; 3]
   for spot in ring.all_spots {
