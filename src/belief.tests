@@ -1,4 +1,5 @@
-const thirds = Cut { a: 0, b: 6, c: 12 }
+import ./fixtures { thirds }
+
 const sweet_tooth: Appetite = [0, 0, 0, 0, 0, 0, 1, 1, 1, 1, 1, 1, 3, 3, 3, 3, 3, 3]
 
 fn favorite_after(probes: [Probe], left: [Slice] = Slice.all) -> Slice {

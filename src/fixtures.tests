@@ -1,4 +1,4 @@
-// A table, a cake and a player that other tests share.
+// What other tests share: a table, a cake, two cuts, a player and a way to compare texts.
 import ./cake { Probe, Toppings }
 import ./guests { Guests, Seat }
 import ./ring { Cut, Slice, Spot }
@@ -33,11 +33,16 @@ pub fn scene_with(cutter: Seat) -> Scene {
   }
 }
 
+pub const thirds = Cut { a: 0, b: 6, c: 12 }
+
+// Slice A is one spot wide. With `toppings` it's a cherry, which the player doesn't care for.
+pub const sliver = Cut { a: 0, b: 1, c: 9 }
+
 // A player who always probes the same spots, cuts the same way, and takes the same slice if it's
 // left.
 pub data Stubborn {
   spots: [Spot; scene.cutter_probes] = [0, 3, 6, 9],
-  cut: Cut = Cut { a: 0, b: 1, c: 9 },
+  cut: Cut = sliver,
   wanted: Slice = :a,
   events: List<Event> = [],
 }
@@ -52,3 +57,6 @@ pub Stubborn is Player {
 
   fn notice(edit self, _scene: Scene, event: Event) { @events.push(event) }
 }
+
+// The text with single spaces between its words, so that a test can ignore padding and wrapping.
+pub fn squeezed(text: Str) -> Text { text.words().list().join(" ") }

@@ -1,7 +1,7 @@
 // These tests run the real main on a simulated machine.
 import random
 import server/scenarios { CommandResult, becomes_true, run_command, start_command }
-import ./fixtures { Stubborn }
+import ./fixtures { Stubborn, squeezed }
 import ./forecast { Forecast }
 import ./ring { Cut }
 
@@ -217,7 +217,7 @@ fn own_cut(seed: Int, cut: Str) -> Text {
   (_, some(cake_on)) = result.stdout.cut_text("=== Cake 3 of 3") else panic("it was reached")
   (played, some(recaps)) = cake_on.cut_text("Cake 1:") else panic("it was finished")
   (_, some(recapped)) = recaps.cut_text("Cake 3:") else panic("it was recapped")
-  "{played} {recapped}".words().list().join(" ")
+  squeezed("{played} {recapped}")
 }
 
 test "the recap doesn't give Anton the slice that Felix would have had" with scenarios {
@@ -351,7 +351,7 @@ const think_hint = "You can think over a cut of your own, once you've tried one.
 fn forecasts(text: Str) -> List<Text> {
   text.split_text("chance of getting")
     .list()[1..]
-    .map(rest => { rest.cut_text(next_cut_question).0.words().list().join(" ") })
+    .map(rest => squeezed(rest.cut_text(next_cut_question).0))
 }
 
 test "think prints a forecast for the cut that was tried, and asks again" with scenarios {
@@ -475,7 +475,7 @@ test "thinking before every answer changes nothing else in any party" (seed: Int
 // The recap from the third cake on, with single spaces between its words.
 fn recap_of(seed: Int, input: Str, cakes: Int = 3) -> Text {
   (_, some(text)) = from_third_cake(seed, input, cakes).cut_text("Cake 3:") else panic("it ended")
-  text.words().list().join(" ")
+  squeezed(text)
 }
 
 test "the recap compares the player's cut with the best" with scenarios {
@@ -544,7 +544,7 @@ test "the welcome and the help both say when trust moves" (seed: Int) with scena
 
     [welcome, reply, _] = text.split_text("\n> ").list() else panic("it asked twice")
     for part in [welcome, reply] {
-      said = part.words().list().join(" ")
+      said = squeezed(part)
       expect said.contains("Trust moves only when the game has pointed out a poor slice")
       expect said.contains("trust that cutter more if the bean was in such a slice")
       expect said.contains("Otherwise they feel fooled and trust the cutter less")
@@ -573,7 +573,7 @@ test "best names the best cut so far, and shows it as if it had been typed" with
       "Without the bean, A would be a poor slice for you. The others will notice.\n"
     )
 
-    words = served.words().list().join(" ")
+    words = squeezed(served)
     expect words.starts_with("Felix takes A. Anton takes C. You take what's left, B.")
     expect words.contains("score so far You B 22 - ")
     expect words.contains("You could expect 22.8 points from this cut, and no cut was better.")

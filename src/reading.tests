@@ -1,9 +1,8 @@
 import ./cake { Toppings }
+import ./fixtures { sliver, thirds }
 import ./tastes { Tastes }
 
 const plain: Appetite = [1; spot_count]
-const thirds = Cut { a: 0, b: 6, c: 12 }
-const sliver = Cut { a: 0, b: 1, c: 9 }
 
 fn chances(belief: Belief, cut: Cut) -> List<Int> {
   Slice.all.map(slice => belief.percent(cut, slice))

@@ -1,5 +1,5 @@
 import ./cake { Cake }
-import ./fixtures { Stubborn, scene_with, toppings, trio }
+import ./fixtures { Stubborn, scene_with, sliver, squeezed, toppings, trio }
 import ./ring { Cut, Spot }
 import ./scene { Scene }
 
@@ -11,8 +11,7 @@ fn players_cut(cut: Cut, bean: Spot) -> Round {
 // Seeking the best of all cuts is slow, so these tests compare a cut with just itself.
 fn recapped(past: Round) -> Text { cake_recap(0, past, [past.cut]) }
 
-// To the player, slice A's toppings come to 0, 6 and 8 points in these cuts, of 26 in all.
-const sliver = Cut { a: 0, b: 1, c: 9 }
+// To the player, slice A's toppings come to 6 and 8 points in these cuts, of 26 in all.
 const lean = Cut { a: 0, b: 5, c: 13 }
 const even = Cut { a: 0, b: 6, c: 13 }
 
@@ -146,7 +145,7 @@ test "the recap credits a cut only with the picks that it changed" {
 
 // The slice that the recap says a guest would have had if the cut hadn't been read, if it says.
 fn supposed_slice(past: Round, seat: Seat) -> Slice? {
-  text = recapped(past).words().list().join(" ")
+  text = squeezed(recapped(past))
   who = called(past.scene.guests, seat)
   if text.contains("{who} had found the bean anyway.") { return past.slice_of(seat) }
 

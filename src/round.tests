@@ -1,4 +1,4 @@
-import ./fixtures { Stubborn, scene_with, toppings }
+import ./fixtures { Stubborn, scene_with, sliver, toppings }
 
 fn played(cutter: Seat, bean: Spot, seed: Int, edit player: Stubborn) -> Round {
   play(scene_with(cutter), Cake(toppings, bean), edit player, u64.wrap(seed))
@@ -126,7 +126,7 @@ test "any cake is shared out by the rules" (cutter: Seat, bean: Spot, cut: Cut, 
 }
 
 test "a computer guest who has found the bean couldn't have scored more with another slice" {
-  var player = Stubborn { cut: each(Cut { a: 0, b: 1, c: 9 }, Cut { a: 5, b: 6, c: 7 }) }
+  var player = Stubborn { cut: each(sliver, Cut { a: 5, b: 6, c: 7 }) }
   var finders = 0
   cutter: Seat = each(guests.seats)
   for bean in ring.all_spots {

@@ -1,7 +1,4 @@
-import ./fixtures { scene_with }
-
-// Slice A is one spot of cherry, which the player doesn't care for.
-const sliver = Cut { a: 0, b: 1, c: 9 }
+import ./fixtures { scene_with, sliver }
 
 expect scene_with(0).order() == [1, 2, 0]
 expect scene_with(1).order() == [2, 0, 1]

@@ -1,9 +1,6 @@
-import ./fixtures { Stubborn, scene_with, trio }
+import ./fixtures { Stubborn, scene_with, squeezed, trio }
 
-// The words of each line, so that a table can be checked without its padding.
-fn has_row(text: Str, row: Str) -> Bool {
-  text.lines().any(line => line.words().list().join(" ") == row)
-}
+fn has_row(text: Str, row: Str) -> Bool { text.lines().any(line => squeezed(line) == row) }
 
 test "the welcome gives each guest's own tastes" {
   expect welcome(trio).ends_with("""
@@ -58,7 +55,7 @@ fn is_true_of(sentence: Str, aftermath: Aftermath) -> Bool {
 }
 
 fn help_on_trust() -> List<Text> {
-  sentences = help.split('.').map(sentence => sentence.words().list().join(" "))
+  sentences = help.split('.').map(sentence => squeezed(sentence))
   sentences.filter(sentence => {
     ["trust", "fool", "remember", "believe"].any(word => sentence.lower_ascii().contains(word))
   })
