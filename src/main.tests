@@ -1,23 +1,53 @@
 // These tests run the real main on a simulated machine.
 import random
 import server/scenarios { CommandResult, becomes_true, run_command, start_command }
+import ./board
 import ./fixtures { Stubborn, squeezed }
 import ./forecast { Forecast }
 import ./ring { Cut }
 
 fn with_game(scene: fn()) { scenarios.run(main, autostart: false, scene) }
 
-// With this seed the guests are Felix and Anton, and the beans are at 2, 6 and 2.
-const short_party = "--seed 4 --cakes 3"
-const first_cake = "2\nc\n"
-const second_cake = "5\n7\na\n"
-const third_cake = "2\n1 2 9\nserve\n"
-
-fn transcript(input: Str) -> Text {
-  result = run_command(short_party, input: input)
+// All that the game prints for these answers. With seed 4 the guests are Felix and Anton, and the
+// beans are at 2, 6 and 2.
+fn transcript(input: Str, seed: Int = 4, cakes: Int = 3) -> Text {
+  result = run_command("--cakes {cakes} --seed={seed}", input: input)
   expect (result.exit_code, result.stderr) == (0, "")
   result.stdout
 }
+
+// What's printed from the third cake on, when the player gives these answers in it. That's the
+// first that they cut.
+fn from_third_cake(seed: Int, input: Str, cakes: Int = 3) -> Text {
+  text_after("=== Cake 3 of", transcript(others_cakes + input, seed, cakes))
+}
+
+fn text_after(marker: Str, text: Str) -> Text {
+  text.cut_text(marker).1 else panic("the game didn't print {marker}")
+}
+
+// The text's recap from the third cake on, squeezed.
+fn recap_of(text: Str) -> Text { squeezed(text_after("Cake 3:", text)) }
+
+// The two lines after the first table of scores in the text.
+fn after_scores(text: Str) -> List<Text> {
+  text_after("score so far\n", text).lines()[3..5].map(line => "{line}")
+}
+
+// Answers for seed 4.
+const first_cake = "2\nc\n"
+const second_cake = "5\n7\na\n"
+const third_cake = "2\n1 2 9\nserve\n"
+const four_probes = "1\n4\n7\n10\n"  // These leave the third cake's bean at 2 or 18.
+
+// Answers for any seed. Where the game takes fewer, the spare ones are refused.
+const others_cakes = "3\n8\na\nb\n3\n8\na\nb\n"  // These get through two cakes that others cut.
+const any_probes = "3\n8\n12\n16\n"
+const any_answer = "{any_probes}2 5 11\nserve\na\nb\n"  // Sooner or later one of these will do.
+
+const first_cut_question = "> Where does each slice start? Type three spots, such as 1 7 13.\n"
+const next_cut_question = "> Type serve, think or best, or try three other spots.\n"
+const cut_refusal = "A cut is three different numbers from 1 to 18.\n"
 
 test "the player probes, picks and is crowned" with scenarios {
   with_game(() => {
@@ -50,7 +80,7 @@ test "two bumps give the bean away to the player" with scenarios {
 test "only the last cut that the player tried is served" with scenarios {
   with_game(() => {
     text = transcript(first_cake + second_cake + "2\nserve\n1 7 13\n1 1 2\n9,2,1\nserve\n")
-    expect text.count("A cut is three different numbers from 1 to 18.") == 2
+    expect text.count(cut_refusal) == 2
     expect text.contains("Without the bean, A would be a poor slice for you.")
     expect text.contains("Felix takes A.\nAnton takes C.\nYou take what's left, B.\n")
     expect text.contains("A (1)   B (2-8) bean       C (9-18)")
@@ -146,7 +176,7 @@ test "leaving early shows the cakes that were finished, and no winner" with scen
 
 test "each question is shown before the game waits for its answer" with scenarios {
   with_game(() => {
-    game = start_command(short_party)
+    game = start_command("--seed 4 --cakes 3")
     expect becomes_true(1s, () => game.stdout().ends_with("> Probe 1 of 2: which spot?\n"))
     game.type_text("2\n")
     expect becomes_true(1s, () => game.stdout().ends_with("> Which slice do you take: B or C?\n"))
@@ -164,19 +194,12 @@ test "everyone has to cut equally often" with scenarios {
   })
 }
 
-// Sooner or later these lines answer any question.
-const any_answer = "3\n8\n12\n16\n2 5 11\nserve\na\nb\n"
-
 test "any party can be played to its end, on 80 columns" (seed: Int, noise: Text) with scenarios {
   with_game(() => {
-    result = run_command(
-      "--cakes 3 --seed={seed}",
-      input: "x{noise.replace("\n", "\nx")}\n" + any_answer.repeat(9),
-    )
-    expect result.exit_code == 0
-    expect result.stdout.count("Everyone bites.") == 3
-    expect result.stdout.count("to an onlooker") == 3
-    expect result.stdout.lines().all(line => line.size < 80)
+    text = transcript("x{noise.replace("\n", "\nx")}\n" + any_answer.repeat(9), seed)
+    expect text.count("Everyone bites.") == 3
+    expect text.count("to an onlooker") == 3
+    expect text.lines().all(line => line.size < 80)
   })
 }
 
@@ -195,36 +218,18 @@ test "a player who knows the seed finds every bean, and it's still there at the 
   }
 
   with_game(() => {
-    lines =
-      run_command("--cakes 3 --seed={seed}", input: input).stdout.lines().map(line => "{line}")
+    lines = transcript(input, seed).lines().map(line => "{line}")
     told = lines.filter(line => line.contains("The bean is at"))
     expect told.size == expected.size
     for index, line in told { expect line.starts_with(expected[index]) }
   })
 }
 
-// Gets through two cakes that others cut, whatever the seed. Where it takes fewer answers, the
-// spare ones are refused.
-const others_cakes = "3\n8\na\nb\n3\n8\na\nb\n"
-
-// Gets through the first two cakes and the third one's probes, whatever the seed.
-const up_to_own_cut = "{others_cakes}3\n8\n12\n16\n"
-
-// What's printed from the third cake on, less the recap of the other two, with single spaces
-// between its words.
-fn own_cut(seed: Int, cut: Str) -> Text {
-  result = run_command("--cakes 3 --seed {seed}", input: "{up_to_own_cut}{cut}\nserve\n")
-  (_, some(cake_on)) = result.stdout.cut_text("=== Cake 3 of 3") else panic("it was reached")
-  (played, some(recaps)) = cake_on.cut_text("Cake 1:") else panic("it was finished")
-  (_, some(recapped)) = recaps.cut_text("Cake 3:") else panic("it was recapped")
-  squeezed("{played} {recapped}")
-}
-
 test "the recap doesn't give Anton the slice that Felix would have had" with scenarios {
   with_game(() => {
-    text = own_cut(4, "1 5 9")
-    expect text.contains("Felix takes A. Anton takes C. You take what's left, B.")
-    expect text.contains(
+    text = from_third_cake(4, "{any_probes}1 5 9\nserve\n")
+    expect text.contains("Felix takes A.\nAnton takes C.\nYou take what's left, B.\n")
+    expect recap_of(text).contains(
       "The cut talked Felix out of C and into A. "
         + "Had nobody read the cut, Anton would have taken A, leaving you B. "
         + "You could expect 10.1 points from this cut, and 21.6 from the best, 1 2 9. "
@@ -232,65 +237,68 @@ test "the recap doesn't give Anton the slice that Felix would have had" with sce
     )
 
     expect text.contains("Without the bean, A would be a poor slice for you.")
-    expect text.contains("to an onlooker 22% -> 54% 22% -> 22% 56% -> 24%")
+    expect recap_of(text).contains("to an onlooker 22% -> 54% 22% -> 22% 56% -> 24%")
   })
 }
 
 test "if the first chooser wasn't talked round, the second is judged as they chose" with scenarios {
   with_game(() => {
-    text = own_cut(4, "1 8 17")
-    expect text.contains("Felix takes A. Anton takes C.")
-    expect text.contains(
-      "Felix would have taken A anyway. The cut talked Anton out of B and into C."
-    )
+    text = from_third_cake(4, "{any_probes}1 8 17\nserve\n")
+    expect text.contains("Felix takes A.\nAnton takes C.\n")
+    expect recap_of(text)
+      .contains("Felix would have taken A anyway. The cut talked Anton out of B and into C.")
   })
 }
 
 test "the replay covers a second chooser who had found the bean" with scenarios {
   with_game(() => {
-    text = own_cut(2, "1 7 10")
-    expect text.contains("Odile takes B. Anton takes C.")
-    expect text.contains(
+    text = from_third_cake(2, "{any_probes}1 7 10\nserve\n")
+    expect text.contains("Odile takes B.\nAnton takes C.\n")
+    expect recap_of(text).contains(
       "The cut talked Odile out of C and into B. "
         + "Had nobody read the cut, Anton would have taken B, leaving you A."
     )
 
-    expect text.contains("to an onlooker 33% -> 14% 17% -> 66% 50% -> 20%")
+    expect recap_of(text).contains("to an onlooker 33% -> 14% 17% -> 66% 50% -> 20%")
   })
 }
 
 test "a wide slice with poor toppings isn't remarked on" with scenarios {
   with_game(() => {
-    text = own_cut(4, "2 10 15")
-    expect not text.contains("poor slice")
-    expect text.contains("Felix takes A. Anton takes C.")
+    text = from_third_cake(4, "{any_probes}2 10 15\nserve\n")
+    expect not squeezed(text).contains("poor slice")
+    expect text.contains("Felix takes A.\nAnton takes C.\n")
     expect text.contains("The bean is at 2, in slice A.")
-    expect text.contains("to an onlooker 44% -> 29% 28% -> 18% 28% -> 52%")
+    expect recap_of(text).contains("to an onlooker 44% -> 29% 28% -> 18% 28% -> 52%")
   })
 }
 
 test "a narrow slice with rich toppings is remarked on" with scenarios {
   with_game(() => {
-    text = own_cut(4, "1 12 14")
+    text = from_third_cake(4, "{any_probes}1 12 14\nserve\n")
     expect text.contains(
       "Without the bean, B would be a poor slice for you. The others will notice."
     )
 
-    expect text.contains("to an onlooker 61% -> 20% 11% -> 46% 28% -> 35%")
+    expect recap_of(text).contains("to an onlooker 61% -> 20% 11% -> 46% 28% -> 35%")
   })
 }
 
 test "a slice that's worth exactly half of an even share isn't remarked on" with scenarios {
-  with_game(() => { expect not own_cut(2, "1 6 10").contains("poor slice") })
+  with_game(() => {
+    text = from_third_cake(2, "{any_probes}1 6 10\nserve\n")
+    expect text.contains("Scores after 3 cakes")
+    expect not squeezed(text).contains("poor slice")
+  })
 }
 
 test "three slices of equal worth move nobody's chances" with scenarios {
   with_game(() => {
-    text = own_cut(21, "1 6 11")
-    expect text.contains("your cut gave little away.")
-    expect text.contains("to an onlooker 28% -> 28% 28% -> 28% 44% -> 44% to Odile")
+    text = from_third_cake(21, "{any_probes}1 6 11\nserve\n")
+    expect recap_of(text).contains("your cut gave little away.")
+    expect recap_of(text).contains("to an onlooker 28% -> 28% 28% -> 28% 44% -> 44% to Odile")
 
-    words = text.words().list()
+    words = recap_of(text).words().list()
     expect words.count(word => word == "->") == 9
     for index, word in words {
       if word == "->" { expect words[index - 1] == words[index + 1] }
@@ -298,25 +306,14 @@ test "three slices of equal worth move nobody's chances" with scenarios {
   })
 }
 
-// What's printed from the third cake on, when the player gives these answers in it.
-fn from_third_cake(seed: Int, input: Str, cakes: Int = 3) -> Text {
-  result = run_command("--cakes {cakes} --seed={seed}", input: "{others_cakes}{input}")
-  expect (result.exit_code, result.stderr) == (0, "")
-  (_, some(text)) = result.stdout.cut_text("=== Cake 3 of") else panic("it was reached")
-  text
-}
-
-const first_cut_question = "> Where does each slice start? Type three spots, such as 1 7 13.\n"
-
 test "the player is told the guests' trust once before cutting, and again if it moves"
     with scenarios {
   with_game(() => {
-    text = from_third_cake(4, "1\n4\n7\n10\nhelp\n1 1 1\n1 7 13\n1 5 9\nserve\n")
+    text = from_third_cake(4, "{four_probes}help\n1 1 1\n1 7 13\n1 5 9\nserve\n")
     expect text.contains("\nFelix trusts your cuts 75%, and Anton 80%.\n{first_cut_question}")
     expect text.count("trusts your cuts") == 2
 
-    (_, some(after_scores)) = text.cut_text("score so far\n") else panic("it was served")
-    expect after_scores.lines()[3..5] == ["", "Felix now trusts your cuts 83%, and Anton 85%."]
+    expect after_scores(text) == ["", "Felix now trusts your cuts 83%, and Anton 85%."]
   })
 }
 
@@ -342,12 +339,9 @@ test "trust carries over, and isn't told after a cake that leaves it alone" with
   })
 }
 
-const next_cut_question = "> Type serve, think or best, or try three other spots.\n"
-const cut_refusal = "A cut is three different numbers from 1 to 18.\n"
 const think_hint = "You can think over a cut of your own, once you've tried one.\n"
 
-// Each forecast in the text, up to the question that follows it, with single spaces between its
-// words.
+// Each forecast in the text, up to the question that follows it, squeezed.
 fn forecasts(text: Str) -> List<Text> {
   text.split_text("chance of getting")
     .list()[1..]
@@ -356,7 +350,7 @@ fn forecasts(text: Str) -> List<Text> {
 
 test "think prints a forecast for the cut that was tried, and asks again" with scenarios {
   with_game(() => {
-    text = from_third_cake(4, "1\n4\n7\n10\n1 5 9\nthink\nserve\n")
+    text = from_third_cake(4, "{four_probes}1 5 9\nthink\nserve\n")
     forecast = """
         chance of getting    A    B    C
         Felix              73%   0%  27%
@@ -374,7 +368,7 @@ test "think prints a forecast for the cut that was tried, and asks again" with s
 
 test "each cut gets its own forecast, and only a suspicious one can fool anyone" with scenarios {
   with_game(() => {
-    text = from_third_cake(4, "1\n4\n7\n10\n1 7 13\n T \n14 3 5\nthink\nserve\n")
+    text = from_third_cake(4, "{four_probes}1 7 13\n T \n14 3 5\nthink\nserve\n")
     expect forecasts(text) == [
       "A B C Felix 67% 0% 33% Anton 20% 25% 55% You 13% 75% 12% "
         + "You can expect 14.3 points. Your chance of the crown is 4%.",
@@ -434,7 +428,7 @@ test "a cut that's refused leaves the last one to think over" with scenarios {
     forecast = "A B C Odile 14% 28% 58% Anton 10% 61% 29% You 76% 11% 13% "
       + "You can expect 13.7 points. Your chance of the crown is 11%."
     expect forecasts(text) == [forecast, forecast]
-    expect text.count("A cut is three different numbers from 1 to 18.") == 1
+    expect text.count(cut_refusal) == 1
     expect text.contains("Odile takes C.\nAnton takes B.\n")
   })
 }
@@ -442,7 +436,7 @@ test "a cut that's refused leaves the last one to think over" with scenarios {
 test "at any other question, think says when it can be used, and asks again" with scenarios {
   with_game(() => {
     input = "think\n3\n8\nthink\na\nb\n3\n8\na\nb\nt\n7\nthink\n"
-    text = run_command("--cakes 3 --seed 21", input: input).stdout
+    text = transcript(input, seed: 21)
     lines = text.lines().map(line => "{line}\n")
     var questions = List<Text>()
     for index, line in lines {
@@ -458,8 +452,8 @@ test "at any other question, think says when it can be used, and asks again" wit
 
 test "thinking before every answer changes nothing else in any party" (seed: Int) with scenarios {
   with_game(() => {
-    (command, input) = ("--cakes 6 --seed={seed}", any_answer.repeat(18))
-    text = run_command(command, input: input.replace("\n", "\nthink\n")).stdout
+    input = any_answer.repeat(18)
+    text = transcript(input.replace("\n", "\nthink\n"), seed, cakes: 6)
     expect forecasts(text).size == 2
     expect text.lines().all(line => line.size < 80)
 
@@ -468,31 +462,25 @@ test "thinking before every answer changes nothing else in any party" (seed: Int
       not reply.ends_with(think_hint.trim_end()) and not reply.contains("chance of getting")
     })
 
-    expect replies.join("\n> ") == run_command(command, input: input).stdout
+    expect replies.join("\n> ") == transcript(input, seed, cakes: 6)
   })
-}
-
-// The recap from the third cake on, with single spaces between its words.
-fn recap_of(seed: Int, input: Str, cakes: Int = 3) -> Text {
-  (_, some(text)) = from_third_cake(seed, input, cakes).cut_text("Cake 3:") else panic("it ended")
-  squeezed(text)
 }
 
 test "the recap compares the player's cut with the best" with scenarios {
   with_game(() => {
-    expect recap_of(4, "1\n4\n7\n10\n1 5 9\nthink\nserve\n").contains(
+    expect recap_of(from_third_cake(4, "{four_probes}1 5 9\nthink\nserve\n")).contains(
       "You could expect 9.7 points from this cut, and 22.8 from the best, 3 5 14. "
         + "The crown went to Felix."
     )
 
-    expect recap_of(4, "5\n8\n13\n18\n1 5 9\nthink\nserve\n")
+    expect recap_of(from_third_cake(4, "5\n8\n13\n18\n1 5 9\nthink\nserve\n"))
       .contains("You could expect 9.7 points from this cut, and 17.2 from the best, 10 16 18.")
   })
 }
 
 test "the recap says so if no cut was better" with scenarios {
   with_game(() => {
-    expect recap_of(4, "1\n4\n7\n10\n1 7 13\n T \n14 3 5\nthink\nserve\n")
+    expect recap_of(from_third_cake(4, "{four_probes}1 7 13\n T \n14 3 5\nthink\nserve\n"))
       .contains("You could expect 22.8 points from this cut, and no cut was better. The crown")
   })
 }
@@ -500,7 +488,7 @@ test "the recap says so if no cut was better" with scenarios {
 test "the recap goes by the trust that the player had then, even if they never thought"
     with scenarios {
   with_game(() => {
-    text = recap_of(4, tricky_then_plain, cakes: 6)
+    text = recap_of(from_third_cake(4, tricky_then_plain, cakes: 6))
     (third, some(later)) = text.cut_text("Cake 4:") else panic("it was played")
     expect third.contains(
       "You could expect 21.1 points from this cut, and 25.1 from the best, 3 5 14."
@@ -512,16 +500,12 @@ test "the recap goes by the trust that the player had then, even if they never t
   })
 }
 
-// With seed 4, these leave the third cake's bean at 2 or 18.
-const four_probes = "1\n4\n7\n10\n"
-
 test "a mild bluff can talk a guest out of the bean, and costs no trust" with scenarios {
   with_game(() => {
-    input = "{four_probes}3 7 14\nthink\nserve\n"
-    text = from_third_cake(4, input)
+    text = from_third_cake(4, "{four_probes}3 7 14\nthink\nserve\n")
     expect text.contains("You can expect 15.6 points.")
     expect text.contains("Felix takes A.\nAnton takes C.\n")
-    expect recap_of(4, input).contains("The cut talked Felix out of C and into A.")
+    expect recap_of(text).contains("The cut talked Felix out of C and into A.")
     for absent in ["poor slice", "fooled", "now trusts"] { expect not text.contains(absent) }
   })
 }
@@ -532,14 +516,13 @@ test "a bold bluff is pointed out, and costs trust" with scenarios {
     expect text.contains("Without the bean, A would be a poor slice for you.")
     expect text.contains("The chance that they'll feel fooled is 100%.")
 
-    (_, some(after_scores)) = text.cut_text("score so far\n") else panic("it was served")
-    expect after_scores.lines()[3..5] == ["", "Felix now trusts your cuts 37%, and Anton 40%."]
+    expect after_scores(text) == ["", "Felix now trusts your cuts 37%, and Anton 40%."]
   })
 }
 
 test "the welcome and the help both say when trust moves" (seed: Int) with scenarios {
   with_game(() => {
-    text = run_command("--cakes 3 --seed={seed}", input: "help\n").stdout
+    text = transcript("help\n", seed)
     expect text.lines().all(line => line.size < 80)
 
     [welcome, reply, _] = text.split_text("\n> ").list() else panic("it asked twice")
@@ -582,10 +565,10 @@ test "best names the best cut so far, and shows it as if it had been typed" with
 
 test "after best, think forecasts that cut, and another can still be served" with scenarios {
   with_game(() => {
-    input = "{three_tries}best\nthink\n1 5 9\nserve\n"
-    [_, second, _, again] = forecasts(from_third_cake(4, input)) else panic("there were four")
+    text = from_third_cake(4, "{three_tries}best\nthink\n1 5 9\nserve\n")
+    [_, second, _, again] = forecasts(text) else panic("there were four")
     expect again == second and again.contains("You 21% 43% 36% You can expect 22.8 points.")
-    expect recap_of(4, input)
+    expect recap_of(text)
       .contains("You could expect 9.7 points from this cut, and 22.8 from the best, 3 5 14.")
   })
 }
@@ -616,7 +599,7 @@ test "best can be in either case and shows the same cut again, but b isn't short
   with_game(() => {
     text = from_third_cake(21, "7\n1 6 11\nthink\n1 6 6\n BEST \nbest\nb\nserve\n")
     replies = text.split_text(next_cut_question).list()
-    (_, some(shown)) = replies[0].cut_text(first_cut_question) else panic("it was asked")
+    shown = text_after(first_cut_question, replies[0])
     gone_back = "Your best so far is 1 6 11, with 13.7 points to expect.\n{shown}"
     expect replies[2..6] == [cut_refusal, gone_back, gone_back, cut_refusal]
     expect replies[6].starts_with("Odile takes C.\nAnton takes B.\n")
@@ -639,7 +622,7 @@ const best_hint = "You can go back to a cut of your own, once you've tried one.\
 test "at any other question, best says when it can be used, and asks again" with scenarios {
   with_game(() => {
     input = "best\n3\n8\nbest\na\nb\n3\n8\na\nb\nbest\n7\nbest\n"
-    var text = run_command("--cakes 3 --seed 21", input: input).stdout
+    var text = transcript(input, seed: 21)
     lines = text.lines().map(line => "{line}\n")
     var questions = List<Text>()
     for index, line in lines {
@@ -649,29 +632,27 @@ test "at any other question, best says when it can be used, and asks again" with
     }
 
     expect questions == ["> Probe 1 of 2", "> Which slice ", "> Probe 1 of 4", "> Where does e"]
-    expect text == run_command("--cakes 3 --seed 21", input: input.replace("best\n", "")).stdout
+    expect text == transcript(input.replace("best\n", ""), seed: 21)
   })
 }
 
 test "best counts a cut that was tried without think" with scenarios {
   with_game(() => {
     tries = each("14 3 5\n1 5 9\n", "14 3 5\n1 5 9\nthink\n", "1 5 9\nthink\n14 3 5\n1 7 13\n")
-    input = "{four_probes}{tries}best\nserve\n"
-    expect best_lines(from_third_cake(4, input)) == [best_of_three]
-    expect recap_of(4, input) == recap_of(4, "{three_tries}best\nserve\n")
+    text = from_third_cake(4, "{four_probes}{tries}best\nserve\n")
+    expect best_lines(text) == [best_of_three]
+    expect recap_of(text) == recap_of(from_third_cake(4, "{three_tries}best\nserve\n"))
   })
 }
 
 type Step = try_cut(Cut) | refused | think | best
 
-// The player's own cake, as it is after `up_to_own_cut`.
+// The player's own cake, as it is after `others_cakes` and `any_probes`.
 fn own_cake(seed: Int) -> round.Round {
   var party = Party(seed), stubborn = Stubborn { spots: [2, 7, 11, 15] }
   for _ in 0..2 { _ = party.serve(edit stubborn) }
   party.serve(edit stubborn)
 }
-
-fn spots(cut: Cut) -> Text { "{cut.a + 1} {cut.b + 1} {cut.c + 1}" }
 
 // The sort is stable, so of equal cuts this is the one that was tried first.
 fn plain_best(own: round.Round, tried: [Cut]) -> Cut {
@@ -688,13 +669,15 @@ test "best does what typing the best cut's spots would, with or without thinking
 ) with scenarios {
   set_time_limit(120s)
   own = own_cake(seed)
-  var tried: List<Cut> = [first], input = "{spots(first)}\n", by_hand = "{spots(first)}\n"
+  var tried: List<Cut> = [first]
+  var input = "{board.starts(first)}\n"
+  var by_hand = "{board.starts(first)}\n"
   for step in steps + [:best] {
     match step {
       :try_cut(cut) => {
         tried.push(cut)
-        input.add("{spots(cut)}\n")
-        by_hand.add("{spots(cut)}\n")
+        input.add("{board.starts(cut)}\n")
+        by_hand.add("{board.starts(cut)}\n")
       }
       :refused => {
         input.add("1 6 6\n")
@@ -703,21 +686,20 @@ test "best does what typing the best cut's spots would, with or without thinking
       :think => input.add("think\n")
       :best => {
         input.add("best\n")
-        by_hand.add("{spots(plain_best(own, tried))}\n")
+        by_hand.add("{board.starts(plain_best(own, tried))}\n")
       }
     }
   }
 
   with_game(() => {
-    text = from_third_cake(seed, "3\n8\n12\n16\n{input}serve\n")
+    text = from_third_cake(seed, "{any_probes}{input}serve\n")
     expect text.contains("Scores after 3 cakes")
     expect best_lines(text).size == input.count("best")
 
     replies = text.split_text(next_cut_question)
       .filter(reply => not reply.contains("chance of getting"))
       .map(reply => if reply.starts_with("Your best") { reply.cut('\n').1 else "" } else { reply })
-    expect replies.join(next_cut_question)
-      == from_third_cake(seed, "3\n8\n12\n16\n{by_hand}serve\n")
+    expect replies.join(next_cut_question) == from_third_cake(seed, "{any_probes}{by_hand}serve\n")
   })
 }
 
@@ -725,9 +707,9 @@ const one_try = "{four_probes}1 5 9\n"
 
 test "a stray Enter is refused, and another cut can still be served" with scenarios {
   with_game(() => {
-    input = "{one_try}\n14 3 5\nserve\n"
-    expect from_third_cake(4, input).split_text(next_cut_question).list()[1] == cut_refusal
-    expect recap_of(4, input)
+    text = from_third_cake(4, "{one_try}\n14 3 5\nserve\n")
+    expect text.split_text(next_cut_question).list()[1] == cut_refusal
+    expect recap_of(text)
       .contains("You could expect 22.8 points from this cut, and no cut was better.")
   })
 }
@@ -746,8 +728,7 @@ test "no line that's only like serve serves the cut" with scenarios {
 test "serve and s can be in either case, with spaces and commas around them" with scenarios {
   with_game(() => {
     text = from_third_cake(4, "{one_try}{each(" S ", "SERVE,")}\n")
-    (_, some(after_scores)) = text.cut_text("score so far\n") else panic("it was served")
-    expect after_scores.lines()[3..5] == ["", "Felix now trusts your cuts 83%, and Anton 85%."]
+    expect after_scores(text) == ["", "Felix now trusts your cuts 83%, and Anton 85%."]
   })
 }
 
