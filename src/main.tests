@@ -108,28 +108,43 @@ test "quit and the end of the input both end the party" with scenarios {
 }
 
 const q_hint = "Type quit to go home.\n"
+const best_hint = "You can go back to a cut of your own, once you've tried one.\n"
 
-test "q says how to go home, and asks again" with scenarios {
+// Types these lines before each of the answers. Each has to get the hint and the same question
+// again, and change nothing else that's printed.
+fn expect_asks_again(lines: [Str], hint: Str, answers: Str, seed: Int) {
+  input = answers.lines().map(answer => "{lines.join("\n")}\n{answer}\n").join("")
+  expected = transcript(answers, seed).lines().map(line => {
+    if line.starts_with("> ") {
+      "{line}\n{hint}".repeat(lines.size) + "{line}\n"
+    } else {
+      "{line}\n"
+    }
+  })
+
+  text = transcript(input, seed)
+  expect text == expected.join("")
+  expect text.count(hint) == lines.size * answers.lines().size
+}
+
+test "until a cut is tried, q, think and best say how they're used, and ask again" with scenarios {
+  (spellings, hint) =
+    each((["q", " Q "], q_hint), (["think", "t"], think_hint), (["best", "BEST"], best_hint))
   with_game(() => {
-    question = "> Probe 1 of 2: which spot?\n"
-    expect transcript("q\n Q \nquit\n")
-      == transcript("quit\n").replace(question, [question; 3].join(q_hint))
+    answers = "{others_cakes}7\nquit\n"
+    for question in ["> Probe 1 of 2", "> Which slice", "> Probe 1 of 4", first_cut_question] {
+      expect transcript(answers, seed: 21).contains(question)
+    }
+
+    expect transcript(answers, seed: 21).count("trusts your cuts") == 1
+    for typed in [spellings[..1], spellings[..]] {
+      expect_asks_again(typed, hint, answers, seed: 21)
+    }
   })
 }
 
-test "a q before any answer changes nothing else in the party" with scenarios {
-  with_game(() => {
-    input = first_cake + second_cake + third_cake
-    var text = transcript(input.lines().map(line => "q\n{line}\n").join(""))
-    expect text.count(q_hint) == input.lines().size
-
-    plain = transcript(input)
-    for question in plain.lines().filter(line => line.starts_with("> ")) {
-      text = text.replace("{question}\n{q_hint}{question}\n", "{question}\n")
-    }
-
-    expect text == plain
-  })
+test "q still asks again once a cut is tried, and that cut can be served" with scenarios {
+  with_game(() => expect_asks_again(["q"], q_hint, first_cake + second_cake + third_cake, seed: 4))
 }
 
 test "the party ends with what each cut gave away, and the scores" with scenarios {
@@ -433,23 +448,6 @@ test "a cut that's refused leaves the last one to think over" with scenarios {
   })
 }
 
-test "at any other question, think says when it can be used, and asks again" with scenarios {
-  with_game(() => {
-    input = "think\n3\n8\nthink\na\nb\n3\n8\na\nb\nt\n7\nthink\n"
-    text = transcript(input, seed: 21)
-    lines = text.lines().map(line => "{line}\n")
-    var questions = List<Text>()
-    for index, line in lines {
-      if line != think_hint { continue }
-      expect lines[index + 1] == lines[index - 1]
-      questions.push(lines[index - 1].first_bytes(14))
-    }
-
-    expect questions == ["> Probe 1 of 2", "> Which slice ", "> Probe 1 of 4", "> Where does e"]
-    expect text.count("trusts your cuts") == 1
-  })
-}
-
 test "thinking before every answer changes nothing else in any party" (seed: Int) with scenarios {
   with_game(() => {
     input = any_answer.repeat(18)
@@ -614,25 +612,6 @@ test "each cake has its own best cut" with scenarios {
     expect forecasts(text).map(made => "{made.cut_text("expect ").1?.first_bytes(4) else ""}")
       == ["25.1", "21.1", "17.1", "13.3"]
     expect best_lines(text) == ["Your best so far is 1 5 9, with 17.1 points to expect."]
-  })
-}
-
-const best_hint = "You can go back to a cut of your own, once you've tried one.\n"
-
-test "at any other question, best says when it can be used, and asks again" with scenarios {
-  with_game(() => {
-    input = "best\n3\n8\nbest\na\nb\n3\n8\na\nb\nbest\n7\nbest\n"
-    var text = transcript(input, seed: 21)
-    lines = text.lines().map(line => "{line}\n")
-    var questions = List<Text>()
-    for index, line in lines {
-      if line != best_hint { continue }
-      text = text.replace("{best_hint}{lines[index - 1]}", "")
-      questions.push(lines[index - 1].first_bytes(14))
-    }
-
-    expect questions == ["> Probe 1 of 2", "> Which slice ", "> Probe 1 of 4", "> Where does e"]
-    expect text == transcript(input.replace("best\n", ""), seed: 21)
   })
 }
 
