@@ -6,11 +6,11 @@ import ./fixtures { Stubborn, squeezed }
 import ./forecast { Forecast }
 import ./ring { Cut }
 
-fn with_game(scene: fn()) { scenarios.run(main, autostart: false, scene) }
+pub fn with_game(scene: fn()) { scenarios.run(main, autostart: false, scene) }
 
 // All that the game prints for these answers. With seed 4 the guests are Felix and Anton, and the
 // beans are at 2, 6 and 2.
-fn transcript(input: Str, seed: Int = 4, cakes: Int = 3) -> Text {
+pub fn transcript(input: Str, seed: Int = 4, cakes: Int = 3) -> Text {
   result = run_command("--cakes {cakes} --seed={seed}", input: input)
   expect (result.exit_code, result.stderr) == (0, "")
   result.stdout
@@ -18,7 +18,7 @@ fn transcript(input: Str, seed: Int = 4, cakes: Int = 3) -> Text {
 
 // What's printed from the third cake on, when the player gives these answers in it. That's the
 // first that they cut.
-fn from_third_cake(seed: Int, input: Str, cakes: Int = 3) -> Text {
+pub fn from_third_cake(seed: Int, input: Str, cakes: Int = 3) -> Text {
   text_after("=== Cake 3 of", transcript(others_cakes + input, seed, cakes))
 }
 
@@ -27,27 +27,30 @@ fn text_after(marker: Str, text: Str) -> Text {
 }
 
 // The text's recap from the third cake on, squeezed.
-fn recap_of(text: Str) -> Text { squeezed(text_after("Cake 3:", text)) }
+pub fn recap_of(text: Str) -> Text { squeezed(text_after("Cake 3:", text)) }
 
 // The two lines after the first table of scores in the text.
-fn after_scores(text: Str) -> List<Text> {
+pub fn after_scores(text: Str) -> List<Text> {
   text_after("score so far\n", text).lines()[3..5].map(line => "{line}")
 }
 
 // Answers for seed 4.
-const first_cake = "2\nc\n"
-const second_cake = "5\n7\na\n"
+pub const first_cake = "2\nc\n"
+pub const second_cake = "5\n7\na\n"
 const third_cake = "2\n1 2 9\nserve\n"
-const four_probes = "1\n4\n7\n10\n"  // These leave the third cake's bean at 2 or 18.
+pub const four_probes = "1\n4\n7\n10\n"  // These leave the third cake's bean at 2 or 18.
 
 // Answers for any seed. Where the game takes fewer, the spare ones are refused.
 const others_cakes = "3\n8\na\nb\n3\n8\na\nb\n"  // These get through two cakes that others cut.
-const any_probes = "3\n8\n12\n16\n"
+pub const any_probes = "3\n8\n12\n16\n"
 const any_answer = "{any_probes}2 5 11\nserve\na\nb\n"  // Sooner or later one of these will do.
 
-const first_cut_question = "> Where does each slice start? Type three spots, such as 1 7 13.\n"
-const next_cut_question = "> Type serve, think or best, or try three other spots.\n"
-const cut_refusal = "A cut is three different numbers from 1 to 18.\n"
+// With seed 4, the player's first cut leaves the guests feeling fooled, and their second is plain.
+pub const fooling_then_plain = "2\n1 8 17\nserve\n{others_cakes}1\n1 7 13\nserve\n"
+
+pub const first_cut_question = "> Where does each slice start? Type three spots, such as 1 7 13.\n"
+pub const next_cut_question = "> Type serve, think or best, or try three other spots.\n"
+pub const cut_refusal = "A cut is three different numbers from 1 to 18.\n"
 
 test "the player probes, picks and is crowned" with scenarios {
   with_game(() => {
@@ -74,16 +77,6 @@ test "two bumps give the bean away to the player" with scenarios {
   with_game(() => {
     expect transcript(first_cake + second_cake)
       .contains("A bump! The bean is right beside 7. So the bean must be at 6.")
-  })
-}
-
-test "only the last cut that the player tried is served" with scenarios {
-  with_game(() => {
-    text = transcript(first_cake + second_cake + "2\nserve\n1 7 13\n1 1 2\n9,2,1\nserve\n")
-    expect text.count(cut_refusal) == 2
-    expect text.contains("Without the bean, A would be a poor slice for you.")
-    expect text.contains("Felix takes A.\nAnton takes C.\nYou take what's left, B.\n")
-    expect text.contains("A (1)   B (2-8) bean       C (9-18)")
   })
 }
 
@@ -278,82 +271,6 @@ test "the replay covers a second chooser who had found the bean" with scenarios 
   })
 }
 
-test "a wide slice with poor toppings isn't remarked on" with scenarios {
-  with_game(() => {
-    text = from_third_cake(4, "{any_probes}2 10 15\nserve\n")
-    expect not squeezed(text).contains("poor slice")
-    expect text.contains("Felix takes A.\nAnton takes C.\n")
-    expect text.contains("The bean is at 2, in slice A.")
-    expect recap_of(text).contains("to an onlooker 44% -> 29% 28% -> 18% 28% -> 52%")
-  })
-}
-
-test "a narrow slice with rich toppings is remarked on" with scenarios {
-  with_game(() => {
-    text = from_third_cake(4, "{any_probes}1 12 14\nserve\n")
-    expect text.contains(
-      "Without the bean, B would be a poor slice for you. The others will notice."
-    )
-
-    expect recap_of(text).contains("to an onlooker 61% -> 20% 11% -> 46% 28% -> 35%")
-  })
-}
-
-test "a slice that's worth exactly half of an even share isn't remarked on" with scenarios {
-  with_game(() => {
-    text = from_third_cake(2, "{any_probes}1 6 10\nserve\n")
-    expect text.contains("Scores after 3 cakes")
-    expect not squeezed(text).contains("poor slice")
-  })
-}
-
-test "three slices of equal worth move nobody's chances" with scenarios {
-  with_game(() => {
-    text = from_third_cake(21, "{any_probes}1 6 11\nserve\n")
-    expect recap_of(text).contains("your cut gave little away.")
-    expect recap_of(text).contains("to an onlooker 28% -> 28% 28% -> 28% 44% -> 44% to Odile")
-
-    words = recap_of(text).words().list()
-    expect words.count(word => word == "->") == 9
-    for index, word in words {
-      if word == "->" { expect words[index - 1] == words[index + 1] }
-    }
-  })
-}
-
-test "the player is told the guests' trust once before cutting, and again if it moves"
-    with scenarios {
-  with_game(() => {
-    text = from_third_cake(4, "{four_probes}help\n1 1 1\n1 7 13\n1 5 9\nserve\n")
-    expect text.contains("\nFelix trusts your cuts 75%, and Anton 80%.\n{first_cut_question}")
-    expect text.count("trusts your cuts") == 2
-
-    expect after_scores(text) == ["", "Felix now trusts your cuts 83%, and Anton 85%."]
-  })
-}
-
-test "both guests' trust is told if only one's moves" with scenarios {
-  with_game(() => {
-    text = from_third_cake(2, "7\n1 7 10\nserve\n")
-    expect text.contains("Odile trusts your cuts 90%, and Anton 80%.")
-    expect text.contains("Odile now trusts your cuts 90%, and Anton 85%.")
-  })
-}
-
-const tricky_then_plain = "2\n1 8 17\nserve\n{others_cakes}1\n1 7 13\nserve\n"
-
-test "trust carries over, and isn't told after a cake that leaves it alone" with scenarios {
-  with_game(() => {
-    text = from_third_cake(4, tricky_then_plain, cakes: 6)
-    expect text.contains("Scores after 6 cakes")
-    expect text.lines().filter(line => line.contains("trusts your cuts")) == [
-      "Felix trusts your cuts 75%, and Anton 80%.",
-      "Felix now trusts your cuts 37%, and Anton 40%.",
-      "Felix trusts your cuts 37%, and Anton 40%.",
-    ]
-  })
-}
-
 const think_hint = "You can think over a cut of your own, once you've tried one.\n"
 
 // Each forecast in the text, up to the question that follows it, squeezed.
@@ -486,7 +403,7 @@ test "the recap says so if no cut was better" with scenarios {
 test "the recap goes by the trust that the player had then, even if they never thought"
     with scenarios {
   with_game(() => {
-    text = recap_of(from_third_cake(4, tricky_then_plain, cakes: 6))
+    text = recap_of(from_third_cake(4, fooling_then_plain, cakes: 6))
     (third, some(later)) = text.cut_text("Cake 4:") else panic("it was played")
     expect third.contains(
       "You could expect 21.1 points from this cut, and 25.1 from the best, 3 5 14."
@@ -495,43 +412,6 @@ test "the recap goes by the trust that the player had then, even if they never t
       "You could expect 13.3 points from this cut, and 23.5 from the best, 5 11 18."
     )
     expect text.count("You could expect") == 2
-  })
-}
-
-test "a mild bluff can talk a guest out of the bean, and costs no trust" with scenarios {
-  with_game(() => {
-    text = from_third_cake(4, "{four_probes}3 7 14\nthink\nserve\n")
-    expect text.contains("You can expect 15.6 points.")
-    expect text.contains("Felix takes A.\nAnton takes C.\n")
-    expect recap_of(text).contains("The cut talked Felix out of C and into A.")
-    for absent in ["poor slice", "fooled", "now trusts"] { expect not text.contains(absent) }
-  })
-}
-
-test "a bold bluff is pointed out, and costs trust" with scenarios {
-  with_game(() => {
-    text = from_third_cake(4, "{four_probes}3 6 14\nthink\nserve\n")
-    expect text.contains("Without the bean, A would be a poor slice for you.")
-    expect text.contains("The chance that they'll feel fooled is 100%.")
-
-    expect after_scores(text) == ["", "Felix now trusts your cuts 37%, and Anton 40%."]
-  })
-}
-
-test "the welcome and the help both say when trust moves" (seed: Int) with scenarios {
-  with_game(() => {
-    text = transcript("help\n", seed)
-    expect text.lines().all(line => line.size < 80)
-
-    [welcome, reply, _] = text.split_text("\n> ").list() else panic("it asked twice")
-    for part in [welcome, reply] {
-      said = squeezed(part)
-      expect said.contains("Trust moves only when the game has pointed out a poor slice")
-      expect said.contains("trust that cutter more if the bean was in such a slice")
-      expect said.contains("Otherwise they feel fooled and trust the cutter less")
-      expect said.contains("A milder cut can still sway them, and costs no trust.")
-      expect not said.contains("remember being fooled")
-    }
   })
 }
 
@@ -679,59 +559,5 @@ test "best does what typing the best cut's spots would, with or without thinking
       .filter(reply => not reply.contains("chance of getting"))
       .map(reply => if reply.starts_with("Your best") { reply.cut('\n').1 else "" } else { reply })
     expect replies.join(next_cut_question) == from_third_cake(seed, "{any_probes}{by_hand}serve\n")
-  })
-}
-
-const one_try = "{four_probes}1 5 9\n"
-
-test "a stray Enter is refused, and another cut can still be served" with scenarios {
-  with_game(() => {
-    text = from_third_cake(4, "{one_try}\n14 3 5\nserve\n")
-    expect text.split_text(next_cut_question).list()[1] == cut_refusal
-    expect recap_of(text)
-      .contains("You could expect 22.8 points from this cut, and no cut was better.")
-  })
-}
-
-test "no line that's only like serve serves the cut" with scenarios {
-  with_game(() => {
-    slips = "\n   \n,\n\r\ny\nyes\nok\nser\nserved\nserve now\ns s\n1 5 9 serve\n"
-    text = from_third_cake(4, "{one_try}{slips}quit\n")
-    expect text.split_text(next_cut_question).list()[1..13] == [cut_refusal; 12]
-    expect text.contains("=== Scores after 2 cakes ===")
-    expect text.replace("{cut_refusal}{next_cut_question}", "")
-      == from_third_cake(4, "{one_try}quit\n")
-  })
-}
-
-test "serve and s can be in either case, with spaces and commas around them" with scenarios {
-  with_game(() => {
-    text = from_third_cake(4, "{one_try}{each(" S ", "SERVE,")}\n")
-    expect after_scores(text) == ["", "Felix now trusts your cuts 83%, and Anton 85%."]
-  })
-}
-
-table Gap | typed: Str {
-  space   | " "
-  comma   | ","
-  tab     | "\t"
-  cr      | "\r"
-}
-
-test "any line whose one word is serve or s does serve the cut" (
-  before: List<Gap>,
-  is_short: Bool,
-  capitals: [Bool; 5],
-  after: List<Gap>,
-) with scenarios {
-  set_time_limit(120s)
-  var line = before.map(gap => gap.typed).join("")
-  for at, letter in (if is_short { "s" } else { "serve" }).bytes {
-    line.push_char(Char(if capitals[at] { letter.upper_ascii() } else { letter }))
-  }
-
-  line.add(after.map(gap => gap.typed).join(""))
-  with_game(() => {
-    expect from_third_cake(4, "{one_try}{line}\n") == from_third_cake(4, "{one_try}serve\n")
   })
 }
