@@ -20,6 +20,14 @@ expect_count 6 'Everyone bites.'
 "$PROGRAM" --seed 12 < in > out
 "$PROGRAM" --seed 12 < in | diff - out
 
+# Input that can't be read is explained, and ends the game with 1 and no recap.
+status=0
+"$PROGRAM" --seed 4 --cakes 3 < . > out 2> errors || status=$?
+[ "$status" = 1 ] || { echo "a folder as input exited with $status"; exit 1; }
+echo "bean: \"standard input\": it's a folder" | diff - errors
+expect_count 0 'What each cut gave away'
+expect_count 0 'Scores after'
+
 # A party of 99 cakes, with its recap, takes under two seconds of the processor's time.
 answers 300 > in
 (ulimit -t 2; "$PROGRAM" --seed 1 --cakes 99 < in > out)

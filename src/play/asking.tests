@@ -49,6 +49,15 @@ test "a wrong answer is explained, and costs nothing" with scenarios {
   })
 }
 
+test "h and ? print just what help does" with scenarios {
+  with_game(() => {
+    answers = first_cake + second_cake
+    text = transcript("{each("h", "?")}\n{answers}")
+    expect text == transcript("help\n{answers}")
+    expect text.count(story.help) == 2
+  })
+}
+
 test "until a cut is tried, q, think and best say how they're used, and ask again" with scenarios {
   (spellings, hint) =
     each((["q", " Q "], q_hint), (["think", "t"], think_hint), (["best", "BEST"], best_hint))

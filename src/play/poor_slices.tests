@@ -1,7 +1,10 @@
 // Which slices the game points out as poor, and how much belief they draw.
 import server/scenarios
 import /src/fixtures { squeezed }
-import /src/main { any_probes, from_third_cake, recap_of, with_game }
+import /src/main {
+  after_scores, any_probes, first_cake, four_probes, from_third_cake, recap_of, second_cake,
+  text_after, transcript, with_game,
+}
 
 test "a wide slice with poor toppings isn't remarked on" with scenarios {
   with_game(() => {
@@ -43,5 +46,21 @@ test "three slices of equal worth move nobody's chances" with scenarios {
     for index, word in words {
       if word == "->" { expect words[index - 1] == words[index + 1] }
     }
+  })
+}
+
+test "two poor slices are both remarked on, and the bean may be in either" with scenarios {
+  with_game(() => {
+    text = transcript("{first_cake}{second_cake}{four_probes}1 2 3\nthink\nserve\n")
+    third = text_after("=== Cake 3 of", text)
+    expect third.contains("Without the bean, A or B would be a poor slice for you.")
+    expect third.contains(
+      "You can expect 6.6 points. Your chance of the crown is 19%.\n"
+        + "The chance that they'll feel fooled is 50%.\n"
+    )
+
+    expect third.contains("The bean is at 2, in slice B.")
+    expect after_scores(third) == ["", "Felix now trusts your cuts 83%, and Anton 85%."]
+    expect recap_of(text).starts_with("your cut pointed two ways.")
   })
 }

@@ -95,6 +95,13 @@ test "the recap says so if no cut was better" with scenarios {
   })
 }
 
+test "the recap names a better cut even if its points round to the same" with scenarios {
+  with_game(() => {
+    expect recap_of(transcript("{first_cake}{second_cake}8\n14\n16\n18\n3 5 12\nserve\n"))
+      .contains("You could expect 19.4 points from this cut, and 19.4 from the best, 4 5 13.")
+  })
+}
+
 test "the recap goes by the trust that the player had then, even if they never thought"
     with scenarios {
   with_game(() => {

@@ -1,8 +1,9 @@
 // Which cut is served, and which lines serve it.
 import server/scenarios
+import /src/fixtures { squeezed }
 import /src/main {
   after_scores, cut_refusal, first_cake, four_probes, from_third_cake, next_cut_question, recap_of,
-  second_cake, transcript, with_game,
+  second_cake, text_after, transcript, with_game,
 }
 
 const one_try = "{four_probes}1 5 9\n"
@@ -41,6 +42,24 @@ test "no line that's only like serve serves the cut" with scenarios {
     expect text.contains("=== Scores after 2 cakes ===")
     expect text.replace("{cut_refusal}{next_cut_question}", "")
       == from_third_cake(4, "{one_try}quit\n")
+  })
+}
+
+test "a cut isn't served by the end of the input" with scenarios {
+  with_game(() => {
+    text = transcript(first_cake + second_cake + one_try)
+    expect text.contains("{next_cut_question}\nYou fetch your coat")
+    expect squeezed(text_after("=== Scores after 2 cakes ===", text))
+      == "crowns toppings score You 2 15 75 Felix 0 21 21 Anton 0 15 15 "
+        + "For the same guests and cakes again, play with --seed 4."
+  })
+}
+
+test "a last line serves the cut even with no newline after it" with scenarios {
+  with_game(() => {
+    input = "{first_cake}{second_cake}{one_try}serve"
+    expect transcript(input) == transcript("{input}\n")
+    expect transcript(input).contains("Scores after 3 cakes")
   })
 }
 

@@ -2,8 +2,8 @@
 import server/scenarios
 import /src/fixtures { squeezed }
 import /src/main {
-  after_scores, first_cut_question, fooling_then_plain, four_probes, from_third_cake, recap_of,
-  transcript, with_game,
+  after_scores, any_probes, first_cut_question, fooling_then_plain, four_probes, from_third_cake,
+  others_cakes, recap_of, transcript, with_game,
 }
 
 test "the welcome and the help both say when trust moves" (seed: Int) with scenarios {
@@ -51,6 +51,21 @@ test "trust carries over, and isn't told after a cake that leaves it alone" with
       "Felix now trusts your cuts 37%, and Anton 40%.",
       "Felix trusts your cuts 37%, and Anton 40%.",
     ]
+  })
+}
+
+test "trust falls to 0%, and then is only told before each cut" with scenarios {
+  with_game(() => {
+    text = transcript("{others_cakes}{any_probes}1 2 9\nserve\n".repeat(10), seed: 1, cakes: 30)
+    expect text.contains("Scores after 30 cakes")
+
+    told = text.lines().filter(line => line.contains("trusts your cuts"))
+    falls = [(27, 45), (13, 22), (6, 11), (3, 5), (1, 2), (0, 1), (0, 0)]
+    expect told.filter(line => line.contains("now trusts")).map(line => "{line}")
+      == falls.map(
+        ((marta, odile)) => "Marta now trusts your cuts {marta}%, and Odile {odile}%."
+      )[..]
+    expect told[2 * falls.size..] == ["Marta trusts your cuts 0%, and Odile 0%."; 3]
   })
 }
 
