@@ -28,6 +28,22 @@ spec fn stands_alone(word: [u8], line: [u8], start: Int) -> Bool {
   }
 }
 
+// A word that asks the game to do something. `q` is next to `a`, so it may be a slip, and only
+// `quit` quits.
+pub type Command = quit | q | help | think | best | serve
+
+pub fn command(typed: [Text]) -> Command? {
+  match typed {
+    ["quit"] => :quit
+    ["q"] => :q
+    ["help" | "h" | "?"] => :help
+    ["think" | "t"] => :think
+    ["best"] => :best
+    ["serve" | "s"] => :serve
+    else => none
+  }
+}
+
 fn numbered_spot(word: Str) -> Spot? {
   number = try word.to_int()
   if 1 <= number <= ring.spot_count { number - 1 } else { none }
@@ -49,6 +65,8 @@ pub fn slice(typed: [Text]) -> Slice? {
   Slice.from_name(word)
 }
 
+expect command(words(each("think", " T,"))) == :think
+expect command(words(each("", "b", "best 1", "s s"))) is none
 expect spot(words(" 18\r")) == 17
 
 expect spot(words(each("", "0", "19", "-9223372036854775808", "99999999999999999999", "1 2")))

@@ -18,24 +18,62 @@ pub type Dialog { input: io.Reader }
 
 pub fn Dialog.new() -> Dialog { Dialog { input: io.stdin() } }
 
-// Returns the words of the first answer that isn't about help, thinking or quitting. `forecast` is
-// for the cut that the player is trying, if there is one, and only then is `best` an answer.
-fn Dialog.ask(edit self, question: Str, forecast: Forecast? = none) -> List<Text> {
+// Returns the words of the first answer that isn't about help or quitting.
+fn Dialog.ask(edit self, question: Str) -> List<Text> {
   loop {
     Console.print("> {question}")
     line = @input.read_line() else fail WentHome {}
     typed = answers.words(line)
-    match typed {
-      ["quit"] => fail WentHome {}
-      ["q"] => Console.print("Type quit to go home.")  // It's next to `a`, so it may be a slip.
-      ["help" | "h" | "?"] => Console.print("\n{story.help}\n")
-      ["think" | "t"] => Console.print(
-        forecast.map(made => thinking.report(made))
-          else "You can think over a cut of your own, once you've tried one."
-      )
-      ["best"] if forecast is none =>
-        Console.print("You can go back to a cut of your own, once you've tried one.")
+    match answers.command(typed) {
+      some(:quit) => fail WentHome {}
+      some(:q) => Console.print("Type quit to go home.")
+      some(:help) => Console.print("\n{story.help}\n")
       else => return typed
+    }
+  }
+}
+
+// The same, for when the player isn't trying a cut, and so has none to think over or go back to.
+fn Dialog.ask_without_cut(edit self, question: Str) -> List<Text> {
+  loop {
+    typed = @ask(question)
+    match answers.command(typed) {
+      some(:think) => Console.print("You can think over a cut of your own, once you've tried one.")
+      some(:best) => Console.print("You can go back to a cut of your own, once you've tried one.")
+      else => return typed
+    }
+  }
+}
+
+const cut_refusal = "A cut is three different numbers from 1 to {spot_count}."
+
+fn Dialog.first_cut(edit self) -> Cut {
+  loop {
+    typed = @ask_without_cut("Where does each slice start? Type three spots, such as 1 7 13.")
+    if answers.cut(typed) is some(cut) { return cut }
+    Console.print(cut_refusal)
+  }
+}
+
+// Returns the cut that the player turns to next, or none if they serve the one that's shown.
+fn Dialog.next_cut(edit self, scene: Scene, probes: [Probe], shown: Cut, tried: [Cut]) -> Cut? {
+  require not tried.is_empty()
+
+  outlook = Forecast(scene, probes, shown)
+  loop {
+    typed = @ask("Type serve, think or best, or try three other spots.")
+    match answers.command(typed) {
+      some(:serve) => return none
+      some(:think) => Console.print(thinking.report(outlook))
+      some(:best) => {
+        best = forecast.best(scene, probes, tried)
+        Console.print(thinking.best_so_far(best))
+        return best.cut
+      }
+      else => {
+        if answers.cut(typed) is some(cut) { return cut }
+        Console.print(cut_refusal)
+      }
     }
   }
 }
@@ -46,7 +84,7 @@ pub Dialog is Player {
 
     allowed = scene.probes_allowed(guests.player)
     loop {
-      typed = @ask("Probe {probes.size + 1} of {allowed}: which spot?")
+      typed = @ask_without_cut("Probe {probes.size + 1} of {allowed}: which spot?")
       match answers.spot(typed) {
         none => Console.print("Type one number from 1 to {spot_count}.")
         some(spot) if probes.any(probe => probe.spot == spot) =>
@@ -76,39 +114,24 @@ pub Dialog is Player {
         and (answers.is_only_word("serve", line) or answers.is_only_word("s", line))
     }
 
-    // Every cut counts toward the best, with or without `think`, since thinking changes nothing.
-    var tried = List<Cut>(), shown: Cut? = none
     Console.print("\n{board.strip(scene, probes, none)}\n")
     Console.print(story.trust_before_cut(scene))
+    var cut = @first_cut(), tried = List<Cut>()
     loop {
-      invariant every cut in tried { answers.cut returned some(cut) }
+      invariant answers.cut returned some(cut)
+      invariant every earlier in tried { answers.cut returned some(earlier) }
 
-      typed = if shown is some(cut) {
-        @ask("Type serve, think or best, or try three other spots.", Forecast(scene, probes, cut))
-      } else {
-        @ask("Where does each slice start? Type three spots, such as 1 7 13.")
-      }
-
-      if typed is ["serve" | "s"] and shown is some(cut) { return cut }
-      if typed is ["best"] {
-        best = forecast.best(scene, probes, tried)
-        shown = best.cut
-        Console.print(thinking.best_so_far(best))
-        Console.print(story.cut_cake(scene, probes, best.cut))
-      } else if answers.cut(typed) is some(cut) {
-        tried.push_unique(cut)
-        shown = cut
-        Console.print(story.cut_cake(scene, probes, cut))
-      } else {
-        Console.print("A cut is three different numbers from 1 to {spot_count}.")
-      }
+      // Every cut counts toward the best, with or without `think`, since thinking changes nothing.
+      tried.push_unique(cut)
+      Console.print(story.cut_cake(scene, probes, cut))
+      cut = @next_cut(scene, probes, cut, tried) else return cut
     }
   }
 
   fn pick(edit self, _scene: Scene, _probes: [Probe], _cut: Cut, left: [Slice]) -> Slice
       fails WentHome | io.Error {
     loop {
-      typed = @ask("Which slice do you take: {board.letters(left, "or")}?")
+      typed = @ask_without_cut("Which slice do you take: {board.letters(left, "or")}?")
       match answers.slice(typed) {
         none => Console.print("Type a slice's letter.")
         some(slice) if left.has(slice) => return slice
