@@ -84,7 +84,7 @@ proof fn sums_grow(before: Belief, after: Belief, cut: Cut, slice: Slice, factor
 }
 
 // The points that a guest expects from a slice, times the belief's total weight.
-pub fn Belief.worth(self, appetite: Appetite, cut: Cut, slice: Slice) -> Int {
+pub fn Belief.value(self, appetite: Appetite, cut: Cut, slice: Slice) -> Int {
   claim result == expected_points(self, appetite, cut, slice)
   claim never panics
 
@@ -119,16 +119,16 @@ proof fn sum_splits(belief: Belief, cut: Cut, slice: Slice, eaten: Int, count: I
   if count > 0 { sum_splits(belief, cut, slice, eaten, count - 1) }
 }
 
-pub fn Belief.worths(self, appetite: Appetite, cut: Cut) -> [Int; 3] {
+pub fn Belief.values(self, appetite: Appetite, cut: Cut) -> [Int; 3] {
   claim every slice: Slice {
     result[Int(slice)] == expected_points(self, appetite, cut, slice)
   }
 
-  ring.per_slice(slice => @worth(appetite, cut, slice))
+  ring.per_slice(slice => @value(appetite, cut, slice))
 }
 
-// Each slice's `worth` once only these spots are possible, where `eaten` is each slice's toppings.
-pub fn Belief.worths_among(
+// Each slice's `value` once only these spots are possible, where `eaten` is each slice's toppings.
+pub fn Belief.values_among(
   self,
   possible: [Bool; spot_count],
   eaten: [u32; 3],
@@ -141,7 +141,7 @@ pub fn Belief.worths_among(
   ring.per_slice(slice => eaten[Int(slice)] * total + crown_points * held[Int(slice)])
 }
 
-pub proof fn worths_agree(
+pub proof fn values_agree(
   belief: Belief,
   probes: [Probe],
   possible: [Bool; spot_count],
@@ -149,8 +149,8 @@ pub proof fn worths_agree(
   cut: Cut,
 ) {
   require every spot in 0..spot_count { possible[spot] == cake.allows(probes, spot) }
-  claim belief.worths_among(possible, ring.per_slice(slice => u32(cut.total(slice, appetite))), cut)
-    == belief.given(probes).worths(appetite, cut)
+  claim belief.values_among(possible, ring.per_slice(slice => u32(cut.total(slice, appetite))), cut)
+    == belief.given(probes).values(appetite, cut)
 
   spec after = belief.given(probes)
   spec held = cut.totals_among(possible, belief.weights)
@@ -169,19 +169,19 @@ pub fn Belief.favorite(self, appetite: Appetite, cut: Cut, left: [Slice]) -> Sli
     expected_points(self, appetite, cut, other) <= expected_points(self, appetite, cut, result)
   }
 
-  best_of(@worths(appetite, cut), left)
+  best_of(@values(appetite, cut), left)
 }
 
-// The same, for a guest who has already worked out each slice's worth.
-pub fn best_of(worths: [Int; 3], left: [Slice]) -> Slice {
+// The same, for a guest who has already worked out each slice's value.
+pub fn best_of(values: [Int; 3], left: [Slice]) -> Slice {
   require not left.is_empty()
   claim never panics
   claim left.has(result)
-  claim every other in left { worths[Int(other)] <= worths[Int(result)] }
+  claim every other in left { values[Int(other)] <= values[Int(result)] }
 
   var best = left[0]
   for slice in left {
-    if worths[Int(slice)] > worths[Int(best)] { best = slice }
+    if values[Int(slice)] > values[Int(best)] { best = slice }
   }
 
   best

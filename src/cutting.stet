@@ -1,7 +1,8 @@
 // How a computer guest cuts.
 //
-// A cutter tells a story about where the bean is, and cuts three slices that would be about equally
-// good if the story were true. Of those cuts, they choose the one that should leave them the most.
+// A cutter plans what to appear to believe about the bean, and cuts three slices that would be
+// about equally good if they did. Of those cuts, they choose the one that should leave them the
+// most.
 import random { Rng }
 import ./belief { Belief }
 import ./cake { Probe }
@@ -10,12 +11,13 @@ import ./ring { Cut, Slice, Spot }
 import ./scene { Scene }
 import ./tastes { Appetite }
 
+// The plans other than `honest` are the tricks.
 pub type Plan =
-  | honest       // The story is what the knife felt.
-  | poker_face   // The story is that the knife felt nothing.
-  | decoy(Spot)  // The story is that the bean is at this spot, where the cutter knows it isn't.
+  | honest       // Appear to believe what the knife felt.
+  | poker_face   // Appear to have felt nothing.
+  | decoy(Spot)  // Appear to have found the bean at this spot, where the cutter knows it isn't.
 
-// How many points more uneven than it has to be a cut may be, and still fit the story.
+// How many points more uneven than it has to be a cut may be, and still fit the plan.
 const slack_points = 2
 
 pub fn choose_cut(scene: Scene, cutter: Character, probes: [Probe], edit rng: Rng) -> (Plan, Cut) {
@@ -47,7 +49,7 @@ fn think_of_plan(cutter: Character, probes: [Probe], edit rng: Rng) -> Plan {
   if roll < cutter.decoys + cutter.poker_faces { :poker_face } else { :honest }
 }
 
-fn story(plan: Plan, known: Belief) -> Belief {
+fn apparent_belief(plan: Plan, known: Belief) -> Belief {
   match plan {
     :honest => known
     :poker_face => Belief.blank()
@@ -58,30 +60,30 @@ fn story(plan: Plan, known: Belief) -> Belief {
 fn cut_for(scene: Scene, plan: Plan, probes: [Probe], edit rng: Rng) -> Cut {
   appetite = scene.appetite(scene.cutter)
   known = Belief.blank().given(probes)
-  told = story(plan, known)
+  apparent = apparent_belief(plan, known)
 
   var cuts = ring.all_cuts()
   if plan is :decoy(spot) {
     cuts.retain(cut => cut.total(cut.slice_at(spot), known.weights) == 0)
   }
 
-  least = cuts.map(cut => unevenness(told, appetite, cut)).min() else panic("there's a cut")
-  cuts.retain(cut => unevenness(told, appetite, cut) <= least + slack_points * told.total())
+  least = cuts.map(cut => unevenness(apparent, appetite, cut)).min() else panic("there's a cut")
+  cuts.retain(cut => unevenness(apparent, appetite, cut) <= least + slack_points * apparent.total())
 
   rng.shuffle(edit cuts)  // Breaks ties at random.
-  cuts.max_by(cut => known.worth(appetite, cut, expected_leftover(scene, cut)))
-    else panic("the most even cut fits the story")
+  cuts.max_by(cut => known.value(appetite, cut, expected_leftover(scene, cut)))
+    else panic("the most even cut fits the plan")
 }
 
-// The gap in worth between the best slice and the worst.
-fn unevenness(told: Belief, appetite: Appetite, cut: Cut) -> Int {
-  a = told.worth(appetite, cut, :a)
-  b = told.worth(appetite, cut, :b)
-  c = told.worth(appetite, cut, :c)
+// The gap in value between the best slice and the worst.
+fn unevenness(apparent: Belief, appetite: Appetite, cut: Cut) -> Int {
+  a = apparent.value(appetite, cut, :a)
+  b = apparent.value(appetite, cut, :b)
+  c = apparent.value(appetite, cut, :c)
   max(a, max(b, c)) - min(a, min(b, c))
 }
 
-// The slice that the others would leave if their own probes had told them nothing.
+// The slice that the others would leave if their own probes had apparent them nothing.
 fn expected_leftover(scene: Scene, cut: Cut) -> Slice {
   var left = copy Slice.all[..]
   for seat in scene.order() {

@@ -101,11 +101,11 @@ pub Dialog is Player {
 
     // `best` only names, and the game only shows, a cut that was typed for this cake.
     claim before thinking.best_so_far(named) { answers.cut returned some(named.cut) }
-    claim before story.cut_cake(_, _, drawn) { answers.cut returned some(drawn) }
+    claim before story.draw_cut(_, _, drawn) { answers.cut returned some(drawn) }
 
     // The cut that's served is the one that was shown last.
     claim if succeeds {
-      last story.cut_cake(_, _, drawn) returned _ and drawn == result
+      last story.draw_cut(_, _, drawn) returned _ and drawn == result
     }
 
     // It's only served if the last line that the player typed has the one word serve or s.
@@ -123,7 +123,7 @@ pub Dialog is Player {
 
       // Every cut counts toward the best, with or without `think`, since thinking changes nothing.
       tried.push_unique(cut)
-      Console.print(story.cut_cake(scene, probes, cut))
+      Console.print(story.draw_cut(scene, probes, cut))
       cut = @next_cut(scene, probes, cut, tried) else return cut
     }
   }
@@ -146,7 +146,7 @@ pub Dialog is Player {
       // The player has just seen their own cut.
       :cut(probes, cut) => if scene.cutter != guests.player {
         Console.print("\n{story.does(scene.guests, scene.cutter, "cut")} the cake.")
-        Console.print(story.cut_cake(scene, probes, cut))
+        Console.print(story.draw_cut(scene, probes, cut))
       }
       :picked(seat, slice) => Console.print(story.picked(scene, seat, slice))
     }

@@ -56,10 +56,10 @@ pub fn Forecast.new(scene: Scene, probes: [Probe], cut: Cut) -> Forecast {
     }
   }
 
-  firsts_worths = worths_by_finding(scene, 1, cut)
-  firsts = pick_ways(firsts_worths, Slice.all)
-  seconds_worths = worths_by_finding(scene, 2, cut)
-  seconds = per_slice(taken => pick_ways(seconds_worths, slices_left([taken])))
+  firsts_values = values_by_finding(scene, 1, cut)
+  firsts = pick_ways(firsts_values, Slice.all)
+  seconds_values = values_by_finding(scene, 2, cut)
+  seconds = per_slice(taken => pick_ways(seconds_values, slices_left([taken])))
 
   Forecast { scene, cut, outcomes: combine(cake.possible_spots(probes), firsts, seconds) }
 }
@@ -90,26 +90,26 @@ spec fn includes(outcomes: [Outcome], bean: Spot, slices: [Slice; seat_count]) -
   }
 }
 
-// What each slice would be worth to a guest after each of the findings. The recap does this for
+// How a guest would value each slice after each of the findings. The recap does this for
 // every cut, so the work that findings share is done just once.
-fn worths_by_finding(scene: Scene, seat: Seat, cut: Cut) -> List<[Int; 3]> {
+fn values_by_finding(scene: Scene, seat: Seat, cut: Cut) -> List<[Int; 3]> {
   claim result.size == findings.all.size
   claim every index, finding in findings.all {
-    result[index] == worths_after(scene, seat, cut, finding.possible)
+    result[index] == values_after(scene, seat, cut, finding.possible)
   }
 
   unprobed = scene.belief(seat, [], cut)
   eaten = per_slice(slice => u32(scene.topping_points(seat, cut, slice)))
-  findings.all.map(finding => unprobed.worths_among(finding.possible, eaten, cut))
+  findings.all.map(finding => unprobed.values_among(finding.possible, eaten, cut))
 }
 
-fn pick_ways(worths: [[Int; 3]], left: [Slice]) -> PickWays {
-  require worths.size == findings.all.size and not left.is_empty()
-  claim are_counted(result, worths, left, worths.size)
+fn pick_ways(values: [[Int; 3]], left: [Slice]) -> PickWays {
+  require values.size == findings.all.size and not left.is_empty()
+  claim are_counted(result, values, left, values.size)
 
   var ways = [[0; spot_count]; 3]
   for index, finding in findings.all {
-    edit row = ways[Int(belief.best_of(worths[index], left))]
+    edit row = ways[Int(belief.best_of(values[index], left))]
     for bean in 0..spot_count {
       row[bean] += if finding.possible[bean] { finding.ways } else { 0 }
     }
@@ -186,12 +186,8 @@ pub proof fn never_surprised(past: Round, seat: Seat, slice: Slice) {
   }
 
   claim if Forecast(past.scene, past.probes[player], past.cut) returns forecast {
-    is_trick = reading.is_trick(past.scene.appetite(player), past.cut, past.cake.bean)
-    if forecast.chance_of_fooling() is some(chance) {
-      chance.admits(is_trick)
-    } else {
-      not is_trick
-    }
+    fooled = reading.guests_feel_fooled(past.scene.appetite(player), past.cut, past.cake.bean)
+    if forecast.chance_of_fooling() is some(chance) { chance.admits(fooled) } else { not fooled }
   }
 
   what_happens_was_forecast(past)

@@ -48,17 +48,18 @@ spec fn earned_trust(first: Trust, cutter: Seat, rounds: [Round]) -> Trust {
   reading.trust_after(before, last.scene.appetite(cutter), last.cut, last.cake.bean)
 }
 
-spec fn was_trick_by(cutter: Seat, past: Round) -> Bool {
+spec fn felt_fooled_by(cutter: Seat, past: Round) -> Bool {
   past.scene.cutter == cutter
-    and reading.is_trick(past.scene.appetite(cutter), past.cut, past.cake.bean)
+    and reading.guests_feel_fooled(past.scene.appetite(cutter), past.cut, past.cake.bean)
 }
 
 // Everyone has seen where each earlier bean turned up, so this is no secret.
 pub fn Party.trust(self, reader: Seat, cutter: Seat) -> Trust {
   claim result == earned_trust(@guests.first_trust(reader), cutter, @rounds)
 
-  // Nobody loses trust unless a cut of their own looked like a trick, as an honest one can.
-  claim result >= @guests.first_trust(reader) or any past in @rounds { was_trick_by(cutter, past) }
+  // Nobody loses trust unless a cut of their own left the guests feeling fooled.
+  claim result >= @guests.first_trust(reader)
+    or any past in @rounds { felt_fooled_by(cutter, past) }
 
   var trust = @guests.first_trust(reader)
   for past in @rounds {

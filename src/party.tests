@@ -72,7 +72,7 @@ fn plain_trust_after(trust: Int, past: Round) -> Int {
 }
 
 test "through a long party, each guest's trust in a cutter follows that cutter's cuts alone" {
-  var player = Stubborn {}, tricks = [0, 0, 0], honest_slivers = [0, 0, 0]
+  var player = Stubborn {}, falls = [0, 0, 0], rises = [0, 0, 0]
   for seed in 0..8 {
     party = party_of(seed, 30, edit player)
     rivals = party.guests.rivals
@@ -82,13 +82,13 @@ test "through a long party, each guest's trust in a cutter follows that cutter's
       expect past.scene.trust.map(trust => Int(trust)) == trust_in[cutter]
       for edit trust in trust_in[cutter] { trust = plain_trust_after(trust, past) }
 
-      if plain_trust_after(50, past) < 50 { tricks[cutter] += 1 }
-      if plain_trust_after(50, past) > 50 { honest_slivers[cutter] += 1 }
+      if plain_trust_after(50, past) < 50 { falls[cutter] += 1 }
+      if plain_trust_after(50, past) > 50 { rises[cutter] += 1 }
     }
   }
 
   // Trust has gone both ways for every cutter, or these parties would show little.
-  expect not tricks.has(0) and not honest_slivers.has(0)
+  expect not falls.has(0) and not rises.has(0)
 }
 
 // Plays as a computer guest would, with or without reading the cuts.
@@ -106,7 +106,7 @@ Mimic is Player {
     if @reads_cuts {
       scene.pick(guests.player, probes, cut, left)
     } else {
-      scene.naive_pick(guests.player, probes, cut, left)
+      scene.unread_pick(guests.player, probes, cut, left)
     }
   }
 }

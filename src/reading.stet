@@ -57,8 +57,9 @@ pub spec fn is_suspicious(cutter: Appetite, cut: Cut, slice: Slice) -> Bool {
   6 * worth(cutter, cut, slice) < all_three(cutter, cut)
 }
 
-// Whether some slice looked suspicious, and the bean was in none that did.
-pub spec fn is_trick(cutter: Appetite, cut: Cut, bean: Spot) -> Bool {
+// Whether some slice looked suspicious, and the bean was in none that did. The guests can't see
+// the cutter's plan, so an honest cut can do this too.
+pub spec fn guests_feel_fooled(cutter: Appetite, cut: Cut, bean: Spot) -> Bool {
   (any slice: Slice { is_suspicious(cutter, cut, slice) })
     and not is_suspicious(cutter, cut, cut.slice_at(bean))
 }
@@ -129,11 +130,11 @@ pub proof fn fair_slice_gains_nothing(
   belief.grown_least(before, after, cut, slice, least)
 }
 
-// Once the bean is out, a suspicious cut has been shown to be honest or a trick. That takes trust
-// halfway to its limit or to nothing.
+// Once the bean is out, a suspicious slice has either held it or left the guests feeling fooled.
+// That takes trust halfway to its limit or to nothing.
 pub fn trust_after(trust: Trust, cutter: Appetite, cut: Cut, bean: Spot) -> Trust {
   claim result
-    == if is_trick(cutter, cut, bean) {
+    == if guests_feel_fooled(cutter, cut, bean) {
       trust / 2
     } else if is_suspicious(cutter, cut, cut.slice_at(bean)) {
       max_trust - (max_trust - trust) / 2
@@ -143,7 +144,7 @@ pub fn trust_after(trust: Trust, cutter: Appetite, cut: Cut, bean: Spot) -> Trus
 
   // Whatever the amounts, trust goes the way that the help says it does.
   claim (result > trust) == (is_suspicious(cutter, cut, cut.slice_at(bean)) and trust < max_trust)
-  claim (result < trust) == (is_trick(cutter, cut, bean) and trust > 0)
+  claim (result < trust) == (guests_feel_fooled(cutter, cut, bean) and trust > 0)
 
   suspects = suspicious_slices(cutter, cut)
   if suspects.is_empty() { return trust }

@@ -186,7 +186,7 @@ test "so it could in any party, whoever cuts and whatever the player picks" (
 }
 
 test "of two best cuts the lower is named, and neither beats the other" {
-  // With only crumbs felt, these two are worth exactly the same.
+  // With only crumbs felt, these two have exactly the same points to expect.
   for cut in [Cut { a: 1, b: 11, c: 17 }, Cut { a: 9, b: 11, c: 17 }] {
     expect better_cut(players_cut(cut, 14), ring.all_cuts()).ends_with(", and no cut was better.")
   }

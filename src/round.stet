@@ -286,7 +286,7 @@ pub fn Round.unread_slices(self) -> [Slice; seat_count] {
   // Each computer guest goes by their own probes and tastes, among the slices that would be left.
   claim every turn, seat in @scene.order() {
     left = slices_left(@scene.order()[..turn].map(earlier => result[earlier]))
-    seat == guests.player or result[seat] == @scene.naive_pick(seat, @probes[seat], @cut, left)
+    seat == guests.player or result[seat] == @scene.unread_pick(seat, @probes[seat], @cut, left)
   }
 
   order = @scene.order()
@@ -296,9 +296,10 @@ pub fn Round.unread_slices(self) -> [Slice; seat_count] {
   [picks[@turn_of(0)], picks[@turn_of(1)], picks[@turn_of(2)]]
 }
 
+// One turn of that replay.
 fn Round.unread_pick(self, seat: Seat, taken: [Slice]) -> Slice {
   if seat == guests.player and not taken.has(@slice_of(seat)) { return @slice_of(seat) }
-  @scene.naive_pick(seat, @probes[seat], @cut, slices_left(taken))
+  @scene.unread_pick(seat, @probes[seat], @cut, slices_left(taken))
 }
 
 pub fn Round.bean_slice(self) -> Slice { @cut.slice_at(@cake.bean) }

@@ -80,7 +80,7 @@ pub fn Scene.pick(self, seat: Seat, probes: [Probe], cut: Cut, left: [Slice]) ->
 }
 
 // What the guest would have picked if they had read nothing into the cut.
-pub fn Scene.naive_pick(self, seat: Seat, probes: [Probe], cut: Cut, left: [Slice]) -> Slice {
+pub fn Scene.unread_pick(self, seat: Seat, probes: [Probe], cut: Cut, left: [Slice]) -> Slice {
   Belief.blank().given(probes).favorite(@appetite(seat), cut, left)
 }
 
@@ -94,7 +94,7 @@ pub proof fn even_cut_sways_nobody(
 ) {
   require not left.is_empty() and reading.is_even(scene.appetite(scene.cutter), cut)
   claim scene.belief(seat, probes, cut) == Belief.blank().given(probes)
-  claim scene.pick(seat, probes, cut, left) == scene.naive_pick(seat, probes, cut, left)
+  claim scene.pick(seat, probes, cut, left) == scene.unread_pick(seat, probes, cut, left)
 }
 
 pub fn slices_left(taken: [Slice]) -> List<Slice> {

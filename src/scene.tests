@@ -5,7 +5,7 @@ expect scene_with(1).order() == [2, 0, 1]
 expect slices_left([:b]) == [:a, :c]
 
 test "a trusting guest takes a sliver that toppings alone would never sell" {
-  expect scene_with(0).naive_pick(1, [], sliver, Slice.all) == :c
+  expect scene_with(0).unread_pick(1, [], sliver, Slice.all) == :c
   expect scene_with(0).pick(1, [], sliver, Slice.all) == :a
 }
 

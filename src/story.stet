@@ -121,7 +121,7 @@ pub fn trust_moved(party: Party, served: Round) -> Text? {
   trust_line(party.guests, "now trusts", seat => party.trust(seat, player))
 }
 
-pub fn cut_cake(scene: Scene, probes: [Probe], cut: Cut) -> Text {
+pub fn draw_cut(scene: Scene, probes: [Probe], cut: Cut) -> Text {
   text = "\n{board.strip(scene, probes, cut)}\n\n{board.slices(scene, probes, cut)}\n"
   suspects = reading.suspicious_slices(scene.appetite(scene.cutter), cut)
   if suspects.is_empty() { return text }

@@ -32,8 +32,8 @@ test "the knife's report names the spot, and what was felt there" {
 
 test "a slice is pointed out if it's poor by the cutter's taste" {
   cherries = Cut { a: 0, b: 3, c: 10 }  // Slice A has 0 points for the player, and 6 for Marta.
-  expect cut_cake(scene_with(0), [], cherries).contains("A would be a poor slice for you.")
-  expect not cut_cake(scene_with(2), [], cherries).contains("poor slice")
+  expect draw_cut(scene_with(0), [], cherries).contains("A would be a poor slice for you.")
+  expect not draw_cut(scene_with(2), [], cherries).contains("poor slice")
 }
 
 // What one served cut did to one guest's trust. `poor` is the slices that the game pointed out.
@@ -74,7 +74,7 @@ test "all that the help says about trust is true of every cut" (scene: Scene, tr
 
   appetite = scene.appetite(scene.cutter)
   for cut in ring.all_cuts() {
-    poor = pointed_out(cut_cake(scene, [], cut))
+    poor = pointed_out(draw_cut(scene, [], cut))
     for bean_slice in Slice.all {
       for before in [0, trust, reading.max_trust] {
         after = reading.trust_after(before, appetite, cut, cut.start(bean_slice))

@@ -68,7 +68,7 @@ test "a forecast can be certain" with scenarios {
   })
 }
 
-// Unrounded, B and C would be worth the same to Anton, and he'd take the earlier.
+// Unrounded, Anton would value B and C the same, and take the earlier.
 test "rounded belief can settle a tie, and the forecast follows it" with scenarios {
   with_game(() => {
     text = from_third_cake(19, "3\n8\n8 11 17\nthink\nserve\n")

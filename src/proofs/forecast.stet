@@ -1,15 +1,15 @@
 // Why whatever really happens to a cake is among the outcomes that were forecast.
 part of forecast
 
-spec fn worths_after(scene: Scene, seat: Seat, cut: Cut, possible: Spots) -> [Int; 3] {
+spec fn values_after(scene: Scene, seat: Seat, cut: Cut, possible: Spots) -> [Int; 3] {
   opaque
   eaten = per_slice(slice => u32(scene.topping_points(seat, cut, slice)))
-  scene.belief(seat, [], cut).worths_among(possible, eaten, cut)
+  scene.belief(seat, [], cut).values_among(possible, eaten, cut)
 }
 
 // Whether the first `count` findings have been added to the ways of the picks that they lead to.
-spec fn are_counted(ways: PickWays, worths: [[Int; 3]], left: [Slice], count: Int) -> Bool {
-  0 <= count <= worths.size
+spec fn are_counted(ways: PickWays, values: [[Int; 3]], left: [Slice], count: Int) -> Bool {
+  0 <= count <= values.size
     and count <= findings.all.size
     and not left.is_empty()
     and (every slice in 0..3 {
@@ -19,7 +19,7 @@ spec fn are_counted(ways: PickWays, worths: [[Int; 3]], left: [Slice], count: In
       finding = findings.all[index]
       every bean in 0..spot_count {
         if finding.possible[bean] {
-          ways[Int(belief.best_of(worths[index], left))][bean] >= finding.ways
+          ways[Int(belief.best_of(values[index], left))][bean] >= finding.ways
         }
       }
     }
@@ -38,20 +38,20 @@ spec fn may_pick(
   not left.is_empty() and left.size <= 3 and any finding in findings.all {
     finding.possible[bean]
       and finding.ways > 0
-      and belief.best_of(worths_after(scene, seat, cut, finding.possible), left) == slice
+      and belief.best_of(values_after(scene, seat, cut, finding.possible), left) == slice
   }
 }
 
 // A forecast values the slices just as a guest with these probes really does.
-proof fn same_worths(scene: Scene, seat: Seat, probes: [Probe], cut: Cut, possible: Spots) {
+proof fn same_values(scene: Scene, seat: Seat, probes: [Probe], cut: Cut, possible: Spots) {
   require every spot in 0..spot_count { possible[spot] == cake.allows(probes, spot) }
-  claim worths_after(scene, seat, cut, possible)
-    == scene.belief(seat, probes, cut).worths(scene.appetite(seat), cut)
+  claim values_after(scene, seat, cut, possible)
+    == scene.belief(seat, probes, cut).values(scene.appetite(seat), cut)
 
   spec unprobed = scene.belief(seat, [], cut)
   spec appetite = scene.appetite(seat)
   prove scene.belief(seat, probes, cut) == unprobed.given(probes)
-  belief.worths_agree(unprobed, probes, possible, appetite, cut)
+  belief.values_agree(unprobed, probes, possible, appetite, cut)
 }
 
 proof fn real_pick_may_be(
@@ -75,7 +75,7 @@ proof fn real_pick_may_be(
     finding => finding.possible == findings.left_by(probes) and finding.ways > 0
   )
   if found is some(finding) {
-    same_worths(scene, seat, probes, cut, finding.possible)
+    same_values(scene, seat, probes, cut, finding.possible)
     prove finding.possible[bean]
   }
 }
