@@ -1,4 +1,6 @@
 // Where a guest thinks the bean is, and which slice that makes best.
+part proofs/belief
+
 import ./cake { Probe }
 import ./ring { Cut, Slice, Spot, spot_count }
 import ./tastes { Appetite, crown_points }
@@ -29,60 +31,6 @@ pub fn Belief.percent(self, cut: Cut, slice: Slice) -> Int {
   (200 * cut.total(slice, @weights) + @total()) / (2 * @total())
 }
 
-// If the weights in a slice are multiplied by some factor, and no others by less, then its chance
-// doesn't rise.
-pub proof fn grown_least(before: Belief, after: Belief, cut: Cut, slice: Slice, factor: Int) {
-  require factor > 0 and is_grown(before, after, cut, slice, factor)
-  claim cut.total(slice, after.weights) * before.total()
-    <= cut.total(slice, before.weights) * after.total()
-  claim if before.total() > 0 {
-    after.total() > 0 and after.percent(cut, slice) <= before.percent(cut, slice)
-  }
-
-  sums_grow(before, after, cut, slice, factor, spot_count)
-  prove after.total() >= factor * before.total()
-  if before.total() > 0 {
-    rounding_keeps_order(
-      cut.total(slice, after.weights),
-      after.total(),
-      cut.total(slice, before.weights),
-      before.total(),
-    )
-  }
-}
-
-// Of two fractions, the smaller never rounds to the larger percent.
-proof fn rounding_keeps_order(part: Int, whole: Int, other: Int, others_whole: Int) {
-  require part >= 0 and other >= 0 and whole > 0 and others_whole > 0
-  require part * others_whole <= other * whole
-  claim (200 * part + whole) / (2 * whole) <= (200 * other + others_whole) / (2 * others_whole)
-
-  spec percent = (200 * part + whole) / (2 * whole)
-  prove (2 * percent - 1) * whole * others_whole <= 200 * other * whole
-}
-
-spec fn is_grown(before: Belief, after: Belief, cut: Cut, slice: Slice, factor: Int) -> Bool {
-  every spot in 0..spot_count {
-    (now, grown) = (after.weights[spot], factor * before.weights[spot])
-    if ring.covers(cut, slice, spot) { now == grown } else { now >= grown }
-  }
-}
-
-// What's true of each spot is true of the sums over the first `count`.
-proof fn sums_grow(before: Belief, after: Belief, cut: Cut, slice: Slice, factor: Int, count: Int) {
-  require 0 <= count <= spot_count and is_grown(before, after, cut, slice, factor)
-  claim after.weights[..count].sum(weight => Int(weight))
-    >= factor * before.weights[..count].sum(weight => Int(weight))
-  claim range_list(0, count).sum(spot => {
-    if ring.covers(cut, slice, spot) { Int(after.weights[spot]) } else { 0 }
-  })
-    == factor * range_list(0, count).sum(spot => {
-      if ring.covers(cut, slice, spot) { Int(before.weights[spot]) } else { 0 }
-    })
-
-  if count > 0 { sums_grow(before, after, cut, slice, factor, count - 1) }
-}
-
 // The points that a guest expects from a slice, times the belief's total weight.
 pub fn Belief.value(self, appetite: Appetite, cut: Cut, slice: Slice) -> Int {
   claim result == expected_points(self, appetite, cut, slice)
@@ -102,21 +50,6 @@ pub spec fn expected_points(belief: Belief, appetite: Appetite, cut: Cut, slice:
   range_list(0, spot_count).sum(bean => {
     belief.weights[bean] * (eaten + if ring.covers(cut, slice, bean) { crown_points } else { 0 })
   })
-}
-
-// Over the first `count` spots, the weighted score is a part for toppings plus a part for the
-// crown.
-proof fn sum_splits(belief: Belief, cut: Cut, slice: Slice, eaten: Int, count: Int) {
-  require 0 <= count <= spot_count
-  claim range_list(0, count).sum(bean => {
-    belief.weights[bean] * (eaten + if ring.covers(cut, slice, bean) { crown_points } else { 0 })
-  })
-    == eaten * belief.weights[..count].sum(weight => Int(weight))
-      + crown_points * range_list(0, count).sum(spot => {
-        if ring.covers(cut, slice, spot) { Int(belief.weights[spot]) } else { 0 }
-      })
-
-  if count > 0 { sum_splits(belief, cut, slice, eaten, count - 1) }
 }
 
 pub fn Belief.values(self, appetite: Appetite, cut: Cut) -> [Int; 3] {
@@ -139,26 +72,6 @@ pub fn Belief.values_among(
   held = cut.totals_among(possible, @weights)
   total = held[0] + held[1] + held[2]
   ring.per_slice(slice => eaten[Int(slice)] * total + crown_points * held[Int(slice)])
-}
-
-pub proof fn values_agree(
-  belief: Belief,
-  probes: [Probe],
-  possible: [Bool; spot_count],
-  appetite: Appetite,
-  cut: Cut,
-) {
-  require every spot in 0..spot_count { possible[spot] == cake.allows(probes, spot) }
-  claim belief.values_among(possible, ring.per_slice(slice => u32(cut.total(slice, appetite))), cut)
-    == belief.given(probes).values(appetite, cut)
-
-  spec after = belief.given(probes)
-  spec held = cut.totals_among(possible, belief.weights)
-  prove held[0] == cut.total(:a, after.weights)
-  prove held[1] == cut.total(:b, after.weights)
-  prove held[2] == cut.total(:c, after.weights)
-  ring.slices_add_up(cut, after.weights)
-  prove held[0] + held[1] + held[2] == after.total()
 }
 
 // Returns the best of the slices that are left. Of two that are as good, it returns the earlier.
