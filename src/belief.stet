@@ -37,8 +37,11 @@ pub fn Belief.value(self, appetite: Appetite, cut: Cut, slice: Slice) -> Int {
   claim never panics
 
   proof sum_splits(self, cut, slice, cut.total(slice, appetite), spot_count)
-  cut.total(slice, appetite) * @total() + crown_points * cut.total(slice, @weights)
+  weighted_points(cut.total(slice, appetite), cut.total(slice, @weights), @total())
 }
+
+// A slice's toppings are eaten wherever the bean is, and the crown goes by the weight in it.
+fn weighted_points(eaten: Int, held: Int, total: Int) -> Int { eaten * total + crown_points * held }
 
 // What it means to value a slice: what it would score with the bean at each spot, weighted by how
 // strongly the guest believes that the bean is there.
@@ -60,7 +63,9 @@ pub fn Belief.values(self, appetite: Appetite, cut: Cut) -> [Int; 3] {
   ring.per_slice(slice => @value(appetite, cut, slice))
 }
 
-// Each slice's `value` once only these spots are possible, where `eaten` is each slice's toppings.
+// The `values` once only these spots are possible, where `eaten` is each slice's toppings. This is
+// here for speed. The recap values the slices after every finding for each of the 816 cuts, and
+// this does that in one pass over the ring. `values_agree` proves that it's the same.
 pub fn Belief.values_among(
   self,
   possible: [Bool; spot_count],
@@ -71,7 +76,7 @@ pub fn Belief.values_among(
 
   held = cut.totals_among(possible, @weights)
   total = held[0] + held[1] + held[2]
-  ring.per_slice(slice => eaten[Int(slice)] * total + crown_points * held[Int(slice)])
+  ring.per_slice(slice => weighted_points(eaten[Int(slice)], held[Int(slice)], total))
 }
 
 // Returns the best of the slices that are left. Of two that are as good, it returns the earlier.
