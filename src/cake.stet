@@ -76,24 +76,27 @@ pub fn located(probes: [Probe]) -> Spot? {
   if possible_spots(probes) is [spot] { spot } else { none }
 }
 
-// A computer guest's next probe: one that leaves the fewest possible spots, if it goes badly.
-pub fn next_probe(probes: [Probe], edit rng: Rng) -> Spot {
-  claim is_best_probe(probes, result)
-
-  possible = possible_spots(probes)
-  var spots = copy ring.all_spots
-  rng.shuffle(edit spots)  // Breaks ties at random.
-  prove every spot: Spot { ring.all_spots[spot] == spot and spots.has(spot) }
-  spots.min_by(spot => most_left(possible, spot)) else panic("the ring has spots")
-}
-
-// All the spots that `next_probe` may choose, each of which is equally likely.
+// The spots that leave the fewest possible spots, if a probe there goes badly.
 pub fn best_probes(probes: [Probe]) -> List<Spot> {
   claim every spot: Spot { result.has(spot) == is_best_probe(probes, spot) }
 
   possible = possible_spots(probes)
-  fewest = ring.all_spots.map(spot => most_left(possible, spot)).min()
-  ring.all_spots.filter(spot => most_left(possible, spot) == fewest)
+  at_worst = ring.per_spot(spot => most_left(possible, spot))
+  fewest = at_worst.min()
+  ring.all_spots.filter(spot => at_worst[spot] == fewest)
+}
+
+// A computer guest's next probe, which is equally likely to be any of the best.
+pub fn next_probe(probes: [Probe], edit rng: Rng) -> Spot {
+  claim is_best_probe(probes, result)
+
+  best = best_probes(probes)
+
+  // Drawing from `best` would be as fair, but it rolls the dice differently, and so would change
+  // the party that each seed gives.
+  var spots = copy ring.all_spots
+  rng.shuffle(edit spots)
+  spots.first_where(spot => best.has(spot)) else panic("some spot is best")
 }
 
 pub spec fn is_best_probe(probes: [Probe], spot: Spot) -> Bool {

@@ -1,8 +1,7 @@
 // How a computer guest cuts.
 //
-// A cutter plans what to appear to believe about the bean, and cuts three slices that would be
-// about equally good if they did. Of those cuts, they choose the one that should leave them the
-// most.
+// A cutter plans what to appear to believe about the bean. They look for cuts whose slices would be
+// about equally good by that belief, and choose the one that should leave them the most.
 import random { Rng }
 import ./belief { Belief }
 import ./cake { Probe }
@@ -77,13 +76,11 @@ fn cut_for(scene: Scene, plan: Plan, probes: [Probe], edit rng: Rng) -> Cut {
 
 // The gap in value between the best slice and the worst.
 fn unevenness(apparent: Belief, appetite: Appetite, cut: Cut) -> Int {
-  a = apparent.value(appetite, cut, :a)
-  b = apparent.value(appetite, cut, :b)
-  c = apparent.value(appetite, cut, :c)
+  [a, b, c] = apparent.values(appetite, cut)
   max(a, max(b, c)) - min(a, min(b, c))
 }
 
-// The slice that the others would leave if their own probes had apparent them nothing.
+// The slice that the others would leave if their own probes had told them nothing.
 fn expected_leftover(scene: Scene, cut: Cut) -> Slice {
   var left = copy Slice.all[..]
   for seat in scene.order() {
