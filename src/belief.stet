@@ -2,6 +2,7 @@
 part proofs/belief
 
 import ./cake { Probe }
+import ./fraction { Fraction }
 import ./ring { Cut, Slice, Spot, spot_count }
 import ./tastes { Appetite, crown_points }
 
@@ -28,7 +29,7 @@ pub fn Belief.total(self) -> Int { @weights.sum(weight => Int(weight)) }
 pub fn Belief.percent(self, cut: Cut, slice: Slice) -> Int {
   require @total() > 0
 
-  (200 * cut.total(slice, @weights) + @total()) / (2 * @total())
+  Fraction { part: cut.total(slice, @weights), whole: @total() }.rounded(100)
 }
 
 // The points that a guest expects from a slice, times the belief's total weight.

@@ -7,6 +7,7 @@ part proofs/forecast
 import ./belief
 import ./cake { Probe }
 import ./findings { Spots }
+import ./fraction { Fraction }
 import ./guests { Seat, player, seat_count }
 import ./reading
 import ./ring { Cut, Slice, Spot, per_slice, spot_count }
@@ -18,14 +19,6 @@ import ./tastes { crown_points }
 pub data Outcome { bean: Spot, slices: [Slice; seat_count], ways: Size }
 
 pub data Forecast { scene: Scene, cut: Cut, outcomes: List<Outcome> }
-
-pub data Fraction { part: Int, whole: Int }
-
-// Whether a chance left room for what came about: it wasn't nothing if the thing happened, nor a
-// certainty if it didn't.
-pub spec fn Fraction.admits(self, happened: Bool) -> Bool {
-  if happened { @part > 0 } else { @part < @whole }
-}
 
 // For each slice, and each spot that the bean may be at, how many of the ways that a guest's turn
 // with the knife can go lead them to pick that slice.

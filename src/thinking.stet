@@ -1,14 +1,8 @@
 // A forecast, as the player reads it.
 import ./board { name }
-import ./forecast { Forecast, Fraction }
+import ./forecast { Forecast }
+import ./fraction { Fraction }
 import ./ring { Slice }
-
-// How many `parts`-ths the fraction comes to, with halves rounded up.
-fn rounded(fraction: Fraction, parts: Int) -> Int {
-  require fraction.part >= 0 and fraction.whole > 0
-
-  (2 * parts * fraction.part + fraction.whole) / (2 * fraction.whole)
-}
 
 fn percent(chance: Fraction) -> Text {
   require 0 <= chance.part <= chance.whole and chance.whole > 0
@@ -17,7 +11,7 @@ fn percent(chance: Fraction) -> Text {
   claim (result == "0%") == (chance.part == 0)
   claim (result == "100%") == (chance.part == chance.whole)
 
-  match rounded(chance, 100) {
+  match chance.rounded(100) {
     0 if chance.part > 0 => "<1%"
     100 if chance.part < chance.whole => ">99%"
     number => "{number}%"
@@ -25,7 +19,7 @@ fn percent(chance: Fraction) -> Text {
 }
 
 pub fn points(expected: Fraction) -> Text {
-  tenths = rounded(expected, 10)
+  tenths = expected.rounded(10)
   "{tenths / 10}.{tenths % 10}"
 }
 

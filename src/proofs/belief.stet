@@ -51,22 +51,20 @@ pub proof fn grown_least(before: Belief, after: Belief, cut: Cut, slice: Slice, 
   prove after.total() >= factor * before.total()
   if before.total() > 0 {
     rounding_keeps_order(
-      cut.total(slice, after.weights),
-      after.total(),
-      cut.total(slice, before.weights),
-      before.total(),
+      Fraction { part: cut.total(slice, after.weights), whole: after.total() },
+      Fraction { part: cut.total(slice, before.weights), whole: before.total() },
     )
   }
 }
 
 // Of two fractions, the smaller never rounds to the larger percent.
-proof fn rounding_keeps_order(part: Int, whole: Int, other: Int, others_whole: Int) {
-  require part >= 0 and other >= 0 and whole > 0 and others_whole > 0
-  require part * others_whole <= other * whole
-  claim (200 * part + whole) / (2 * whole) <= (200 * other + others_whole) / (2 * others_whole)
+proof fn rounding_keeps_order(smaller: Fraction, larger: Fraction) {
+  require 0 <= smaller.part and 0 <= larger.part and smaller.whole > 0 and larger.whole > 0
+  require smaller.part * larger.whole <= larger.part * smaller.whole
+  claim smaller.rounded(100) <= larger.rounded(100)
 
-  spec percent = (200 * part + whole) / (2 * whole)
-  prove (2 * percent - 1) * whole * others_whole <= 200 * other * whole
+  spec percent = smaller.rounded(100)
+  prove (2 * percent - 1) * smaller.whole * larger.whole <= 200 * larger.part * smaller.whole
 }
 
 spec fn is_grown(before: Belief, after: Belief, cut: Cut, slice: Slice, factor: Int) -> Bool {
