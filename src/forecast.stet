@@ -8,12 +8,16 @@ import ./belief
 import ./cake { Probe }
 import ./findings { Spots }
 import ./fraction { Fraction }
-import ./guests { Seat, player, seat_count }
+import ./guests { Seat, player, rival_seats, seat_count }
 import ./reading
 import ./ring { Cut, Slice, Spot, per_slice, spot_count }
 import ./round { Round }
 import ./scene { Scene, chooser_probes, slices_left }
 import ./tastes { crown_points }
+
+// The player cuts, so these seats choose first and second.
+const first_seat: Seat = rival_seats[0]
+const second_seat: Seat = rival_seats[1]
 
 // Where the bean is and which slice each seat gets, and in how many ways that can come about.
 pub data Outcome { bean: Spot, slices: [Slice; seat_count], ways: Size }
@@ -41,17 +45,18 @@ pub fn Forecast.new(scene: Scene, probes: [Probe], cut: Cut) -> Forecast {
   // Nothing that could happen is left out.
   claim every bean: Spot {
     every slices in sharings {
+      (first, second) = (slices[first_seat], slices[second_seat])
       if cake.allows(probes, bean)
-          and may_pick(scene, 1, cut, Slice.all, bean, slices[1])
-          and may_pick(scene, 2, cut, slices_left([slices[1]]), bean, slices[2]) {
+          and may_pick(scene, first_seat, cut, Slice.all, bean, first)
+          and may_pick(scene, second_seat, cut, slices_left([first]), bean, second) {
         includes(result.outcomes, bean, slices)
       }
     }
   }
 
-  firsts_values = values_by_finding(scene, 1, cut)
+  firsts_values = values_by_finding(scene, first_seat, cut)
   firsts = pick_ways(firsts_values, Slice.all)
-  seconds_values = values_by_finding(scene, 2, cut)
+  seconds_values = values_by_finding(scene, second_seat, cut)
   seconds = per_slice(taken => pick_ways(seconds_values, slices_left([taken])))
 
   Forecast { scene, cut, outcomes: combine(cake.possible_spots(probes), firsts, seconds) }
@@ -62,7 +67,7 @@ pub fn Forecast.new(scene: Scene, probes: [Probe], cut: Cut) -> Forecast {
 fn combine(beans: [Spot], firsts: PickWays, seconds: [PickWays; 3]) -> List<Outcome> {
   claim every bean in beans {
     every slices in sharings {
-      (first, second) = (Int(slices[1]), Int(slices[2]))
+      (first, second) = (Int(slices[first_seat]), Int(slices[second_seat]))
       if firsts[first][bean] > 0 and seconds[first][second][bean] > 0 {
         includes(result, bean, slices)
       }
@@ -70,7 +75,7 @@ fn combine(beans: [Spot], firsts: PickWays, seconds: [PickWays; 3]) -> List<Outc
   }
 
   beans.flat_map(bean => sharings.map(slices => {
-    (first, second) = (Int(slices[1]), Int(slices[2]))
+    (first, second) = (Int(slices[first_seat]), Int(slices[second_seat]))
     Outcome { bean, slices, ways: firsts[first][bean] * seconds[first][second][bean] }
   }))
 }

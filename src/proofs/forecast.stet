@@ -1,6 +1,8 @@
 // Why whatever really happens to a cake is among the outcomes that were forecast.
 part of forecast
 
+import arrays
+
 spec fn values_after(scene: Scene, seat: Seat, cut: Cut, possible: Spots) -> [Int; 3] {
   opaque
   eaten = per_slice(slice => u32(scene.topping_points(seat, cut, slice)))
@@ -80,35 +82,36 @@ proof fn real_pick_may_be(
   }
 }
 
+spec fn slices_by_seat(past: Round) -> [Slice; seat_count] {
+  arrays.map(guests.seats, seat => past.slice_of(seat))
+}
+
 proof fn what_happens_was_forecast(past: Round) {
   require past.scene.cutter == player and findings.are_complete()
   claim if Forecast(past.scene, past.probes[player], past.cut) returns forecast {
-    includes(forecast.outcomes, past.cake.bean, [
-      past.slice_of(0),
-      past.slice_of(1),
-      past.slice_of(2),
-    ])
+    includes(forecast.outcomes, past.cake.bean, slices_by_seat(past))
   }
 
-  spec slices = [past.slice_of(0), past.slice_of(1), past.slice_of(2)]
-  prove past.scene.order() == [1, 2, 0]
-  prove slices == [past.picks[2], past.picks[0], past.picks[1]]
+  spec scene = past.scene
+  spec cut = past.cut
+  spec bean = past.cake.bean
+  spec slices = slices_by_seat(past)
+  spec first = slices[first_seat]
+  spec second = slices[second_seat]
+  prove scene.order() == [first_seat, second_seat, player]
+  prove past.picks == [first, second, slices[player]]
   prove sharings.has(slices)
-  prove past.picks[..0] == [] and past.picks[..1] == [slices[1]]
-  prove round.is_usual_pick(past.scene, 1, past.probes[1], past.cut, [], slices[1])
-  prove round.is_usual_pick(past.scene, 2, past.probes[2], past.cut, [slices[1]], slices[2])
+
+  // The picks are in the order of choosing, so these bounds count turns, and aren't seats.
+  prove past.picks[..0] == [] and past.picks[..1] == [first]
+  prove round.is_usual_pick(scene, first_seat, past.probes[first_seat], cut, [], first)
+  prove round.is_usual_pick(scene, second_seat, past.probes[second_seat], cut, [first], second)
   prove slices_left([]) == Slice.all
-  real_pick_may_be(past.scene, 1, past.probes[1], past.cut, Slice.all, past.cake.bean, slices[1])
-  real_pick_may_be(
-    past.scene,
-    2,
-    past.probes[2],
-    past.cut,
-    slices_left([slices[1]]),
-    past.cake.bean,
-    slices[2],
-  )
-  prove cake.allows(past.probes[player], past.cake.bean)
-  prove may_pick(past.scene, 1, past.cut, Slice.all, past.cake.bean, slices[1])
-  prove may_pick(past.scene, 2, past.cut, slices_left([slices[1]]), past.cake.bean, slices[2])
+  real_pick_may_be(scene, first_seat, past.probes[first_seat], cut, Slice.all, bean, first)
+
+  spec left = slices_left([first])
+  real_pick_may_be(scene, second_seat, past.probes[second_seat], cut, left, bean, second)
+  prove cake.allows(past.probes[player], bean)
+  prove may_pick(scene, first_seat, cut, Slice.all, bean, first)
+  prove may_pick(scene, second_seat, cut, left, bean, second)
 }
