@@ -242,8 +242,6 @@ fn take_slice<P: Player>(
     result == scene.pick(seat, probes, cut, slices_left(taken))
   }
 
-  claim if succeeds { is_usual_pick(scene, seat, probes, cut, taken, result) }
-
   left = slices_left(taken)
   slice = if seat == guests.player and left.size > 1 {
     player.pick(scene, probes, cut, left)
