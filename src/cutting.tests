@@ -7,8 +7,12 @@ fn suspects(scene: Scene, cut: Cut) -> List<Slice> {
   reading.suspicious_slices(scene.appetite(scene.cutter), cut)
 }
 
-// The slice is the only one with under a sixth of the cutter's toppings, and the only one that a
+// The slice is the only one that the cutter has kept short of toppings, and the only one that a
 // reader believes in much more for the cut. It may be too wide to be suspicious, but no other is.
+//
+// The first test leaves width out on purpose, since it's about making a cut and not reading one. A
+// cutter who acts sure of the bean's spot counts the whole crown toward that slice, however wide it
+// is, and so can only even the slices up by toppings. A sixth is half of an even share of those.
 fn expect_points_at(scene: Scene, cut: Cut, meant: Slice) {
   appetite = scene.appetite(scene.cutter)
   read = reading.read_cut(appetite, cut, 80)

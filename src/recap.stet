@@ -152,6 +152,8 @@ fn paragraph(sentences: [Text]) -> Text {
   lines.map(line => "  {line}").join("\n")
 }
 
+// The game always passes every cut as `cuts`. It's a parameter only for the tests, which recap
+// thousands of cakes, and would be far too slow if each sought the best of all.
 fn cake_recap(index: Int, past: Round, cuts: [Cut]) -> Text {
   cutter = past.scene.cutter
   whose = if cutter == player { "your" } else { "{name(past.scene.guests, cutter)}'s" }
