@@ -1,5 +1,5 @@
 // Runs the real main on a simulated machine. This file tests the command line. The rules of play
-// are tested in play/, a file for each, with the helpers here.
+// are tested in play_*.tests, a file for each, with the helpers here.
 import server/scenarios { CommandResult, run_command }
 import ./fixtures { squeezed }
 

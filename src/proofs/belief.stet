@@ -57,9 +57,14 @@ pub proof fn grown_least(before: Belief, after: Belief, cut: Cut, slice: Slice, 
   }
 }
 
-// Of two fractions, the smaller never rounds to the larger percent.
+// Whether this could be a share of a belief's total weight.
+spec fn is_chance(share: Fraction) -> Bool {
+  0 <= share.part <= share.whole and 0 < share.whole <= spot_count * Int(u16.max_value())
+}
+
+// Of two chances, the smaller never rounds to the larger percent.
 proof fn rounding_keeps_order(smaller: Fraction, larger: Fraction) {
-  require 0 <= smaller.part and 0 <= larger.part and smaller.whole > 0 and larger.whole > 0
+  require is_chance(smaller) and is_chance(larger)
   require smaller.part * larger.whole <= larger.part * smaller.whole
   claim smaller.rounded(100) <= larger.rounded(100)
 

@@ -1,7 +1,7 @@
 // When the guests' trust in the player moves, and how the player is told.
 import server/scenarios
-import /src/fixtures { squeezed }
-import /src/main {
+import ./fixtures { squeezed }
+import ./main {
   after_scores, any_probes, first_cut_question, fooling_then_plain, four_probes, from_third_cake,
   others_cakes, recap_of, transcript, with_game,
 }

@@ -1,6 +1,6 @@
 // The forecast that `think` prints for a cut that the player is trying.
 import server/scenarios
-import /src/main {
+import ./main {
   any_answer, cut_refusal, forecasts, four_probes, from_third_cake, next_cut_question, think_hint,
   transcript, with_game,
 }

@@ -1,16 +1,16 @@
 // Going back to the best cut so far.
 import server/scenarios
-import /src/board
-import /src/fixtures { Stubborn, squeezed }
-import /src/forecast { Forecast }
-import /src/guests
-import /src/main {
+import ./board
+import ./fixtures { Stubborn, squeezed }
+import ./forecast { Forecast }
+import ./guests
+import ./main {
   any_probes, cut_refusal, first_cut_question, forecasts, four_probes, from_third_cake,
   next_cut_question, others_cakes, recap_of, text_after, with_game,
 }
-import /src/party { Party }
-import /src/ring { Cut }
-import /src/round
+import ./party { Party }
+import ./ring { Cut }
+import ./round
 
 fn thinking_over(cuts: [Str]) -> Text { cuts.map(cut => "{cut}\nthink\n").join("") }
 

@@ -1,10 +1,10 @@
 // How questions are asked, and the lines that get the same question again.
 import server/scenarios { becomes_true, start_command }
-import /src/main {
+import ./main {
   first_cake, first_cut_question, others_cakes, second_cake, think_hint, third_cake, transcript,
   with_game,
 }
-import /src/story
+import ./story
 
 const q_hint = "Type quit to go home.\n"
 const best_hint = "You can go back to a cut of your own, once you've tried one.\n"

@@ -1,7 +1,7 @@
 // Which cut is served, and which lines serve it.
 import server/scenarios
-import /src/fixtures { squeezed }
-import /src/main {
+import ./fixtures { squeezed }
+import ./main {
   after_scores, cut_refusal, first_cake, four_probes, from_third_cake, next_cut_question, recap_of,
   second_cake, text_after, transcript, with_game,
 }

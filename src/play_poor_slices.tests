@@ -1,7 +1,7 @@
 // Which slices the game points out as poor, and how much belief they draw.
 import server/scenarios
-import /src/fixtures { squeezed }
-import /src/main {
+import ./fixtures { squeezed }
+import ./main {
   after_scores, any_probes, first_cake, four_probes, from_third_cake, recap_of, second_cake,
   text_after, transcript, with_game,
 }

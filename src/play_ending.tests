@@ -1,7 +1,7 @@
 // The ways that a party ends. Input that can't be read is tried in test/run.sh.
 import server/scenarios
-import /src/fixtures { squeezed }
-import /src/main {
+import ./fixtures { squeezed }
+import ./main {
   any_answer, any_probes, first_cake, others_cakes, second_cake, text_after, third_cake, transcript,
   with_game,
 }

@@ -1,6 +1,6 @@
 // What the recap says that each cut gave away, and which cut would have been best.
 import server/scenarios
-import /src/main {
+import ./main {
   any_probes, first_cake, fooling_then_plain, four_probes, from_third_cake, recap_of, second_cake,
   third_cake, transcript, with_game,
 }

@@ -1,8 +1,8 @@
 // Probing for the bean, and finding it at the crowning.
 import random
 import server/scenarios
-import /src/cake
-import /src/main { first_cake, second_cake, transcript, with_game }
+import ./cake
+import ./main { first_cake, second_cake, transcript, with_game }
 
 test "the player probes, picks and is crowned" with scenarios {
   with_game(() => {
