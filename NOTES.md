@@ -17,20 +17,12 @@
 14. What the help says about trust is true of every cut.
 
 ## Other rules
-
-### The party
-- The cake has 18 spots. The cutter probes up to four and the others up to two, and a guest stops once they know where the bean is.
-- A knife feels the bean at its own spot, and a bump if the bean is in the next one.
-- Each guest gives the four toppings 0, 1, 2 and 3 points a spot, in some order, for the whole party. Everyone knows these tastes.
-- The knife goes round the table and reaches the player third. Choosing starts at the cutter's left.
-- `--cakes` has to be a multiple of three, since the cutter is at a disadvantage.
-- Guests who tie for the best score share the win.
-- A seed fixes the guests and the cakes. With the same answers, it repeats the whole party.
+SPEC.md and README.md give the basic rules of play, which aren't repeated here.
 
 ### Computer guests
 - **Characters.** Two of four are invited. They differ in how much they trust a cut, and in how often they try a trick.
-- **Probes.** A computer guest probes a spot that leaves the fewest possible spots at worst, and each such spot is equally likely. They learn nothing about the bean from others' picks.
-- **Tricks.** A computer cutter who has felt only crumbs cuts honestly. So does one who expects to be left with their own decoy.
+- **Picks by others** tell a computer guest nothing about the bean.
+- **Decoys.** A computer cutter who expects to be left with their own decoy cuts honestly instead.
 - **Rounded belief and ties.** Belief is kept in whole 18,000ths, and a guest goes by that rounded belief. So a printed chance can be one point off the exact one, and the rounding can settle a tie or a near tie between slices. A guest who still values two slices equally takes the earlier letter.
 
 ### Cuts and trust

@@ -1,71 +1,133 @@
 # Who Gets the Bean
 
-A cut-and-choose game for the terminal. You and two computer guests share ring cakes, each with a hidden bean. Everyone probes a few spots in private, one of you cuts three slices, and the cutter chooses last. You score your slice's toppings by your own taste, and 30 more if it holds the bean.
+This is a cut-and-choose game for the terminal. You share cakes with two computer guests at a winter party, and each cake hides a bean. Whoever gets the bean wears the crown. The cutter often knows where it is, and the way that they cut can give it away.
 
-A cutter has to be happy with any slice, so a poor one suggests that the bean is in it, unless it's a trick. Width counts too: a slice is worth its toppings by the cutter's taste, plus its share of the crown by its width. The computer guests read your cuts that way, and cut decoys of their own.
+## How a cake is played
+
+A cake is a ring of 18 spots. Each spot has one of four toppings, and one spot hides the bean.
+
+1. **Everyone probes in private.** A knife feels the bean if it's at that spot, a bump if it's in the next spot on either side, and otherwise crumbs. The cutter probes up to four spots and the others up to two. A guest stops once they know where the bean is.
+2. **The cutter makes three slices.** They can be of any width.
+3. **Everyone picks a slice.** The guest at the cutter's left chooses first, and the cutter gets what's left.
+4. **Everyone scores.** You get points for the toppings on your slice, and 30 more if it holds the bean. Each guest gives the four toppings 0, 1, 2 and 3 points a spot, in an order of their own. These tastes last all party, and everyone knows them.
+
+The knife goes round the table, and reaches you for the third cake. After the last cake, you see what each cut gave away, which cut would have served you best, and the scores. The best score wins, and guests who tie share the win.
+
+### Poor slices and trust
+
+A cutter has to be happy with any slice. So if one is poor, with few of the toppings that they like and little width to make up for it, they may know that the bean is in it. Or it may be a trick. The computer guests read your cuts that way, as far as they trust you, and they play tricks of their own.
 
 Trust moves only when the game has pointed out a poor slice in the cut that's served. The guests then trust that cutter more if the bean was in such a slice, up to 90%. Otherwise they feel fooled and trust the cutter less, down to 0%. A milder cut can still sway them, and costs no trust.
 
-When you cut, you're told how far the guests trust you, and before you serve you can ask for a forecast, or go back to your best try. At the end you see the scores, what each cut gave away, and which cut would have served you best.
+## Building and playing
 
-## Playing
+Build the game, and start a party of six cakes:
 
     stet build
-    tmp/main                       # six cakes
-    tmp/main --cakes 3 --seed 4    # a shorter party, with the same guests and cakes each time
+    tmp/main
 
-Answer each question with one line:
+`--cakes` sets the number of cakes. It has to be a multiple of three, so that everyone cuts equally often. `--seed` fixes the guests and the cakes, so the same answers repeat the whole party.
+
+Answer each question with one line.
 
 | To | Type |
 |-|-|
 | probe | a spot, such as `7` |
-| cut | the spots where the three slices start, such as `1 7 13`. Try as many cuts as you like, and then type `serve` |
-| think a cut over | `think`, once you've tried one. It shows who's likely to get each slice, and the points that you can expect |
-| go back to your best cut | `best`, once you've tried one. Of the cuts that you've tried on this cake, with or without `think`, it goes back to the one with the most points to expect |
-| pick | `a`, `b` or `c` |
+| try a cut | the spots where the three slices start, such as `1 7 13`. You can try as many cuts as you like |
+| see a forecast for that cut | `think` |
+| go back to your best try on this cake | `best`, which goes by the points that you can expect, whether or not you asked for a forecast |
+| serve the cut | `serve` |
+| pick a slice | `a`, `b` or `c` |
 | see the rules, or leave | `help` or `quit` |
+
+### An example
+
+Start a short party:
+
+    tmp/main --cakes 3 --seed 4
+
+Type `2`, `c`, `5`, `7` and `a`, each on its own line, to play the two cakes that Felix and Anton cut. The third is yours, so probe it at `1`, `4`, `7` and `10`. The game then goes on like this, where you type the line after each `>` question:
+
+```
+Felix trusts your cuts 75%, and Anton 80%.
+> Where does each slice start? Type three spots, such as 1 7 13.
+3 5 14
+
+  slice     C  C| A  A| B  B  B  B  B  B  B  B  B| C  C  C  C  C
+  spot      1  2| 3  4| 5  6  7  8  9 10 11 12 13|14 15 16 17 18
+  topping   ~  ~| %  %| *  *  @  @  *  *  *  @  @| @  %  %  ~  ~
+  You       1  1| 0  0| 2  2  3  3  2  2  2  3  3| 3  0  0  1  1
+  Felix     2  2| 3  3| 1  1  0  0  1  1  1  0  0| 0  3  3  2  2
+  Anton     0  0| 3  3| 1  1  2  2  1  1  1  2  2| 2  3  3  0  0
+  bean      .  ?| .  .| .  .  .  .  .  .  .  .  .| .  .  .  .  ?
+
+  slice  spots  You  Felix  Anton  bean, by your probes
+  A      3-4      0      6      6                    0%
+  B      5-13    22      5     13                    0%
+  C      14-2     7     14      8                  100%
+
+Without the bean, A would be a poor slice for you. The others will notice.
+> Type serve, think or best, or try three other spots.
+think
+
+  chance of getting    A    B    C
+  Felix              55%   1%  44%
+  Anton              24%  56%  20%
+  You                21%  43%  36%
+You can expect 22.8 points. Your chance of the crown is 36%.
+The chance that they'll feel fooled is 100%.
+
+> Type serve, think or best, or try three other spots.
+serve
+Felix takes A.
+Anton takes C.
+You take what's left, B.
+
+Everyone bites. The bean is at 2, in slice C.
+\^^^/  Anton wears the crown!
+```
+
+The rows with names give each guest's points for each spot. The bean row shows that your probes leave the bean at 2 or 18, and both are in slice C. Slice A is a bluff, and it works: Felix takes it. But Anton takes C and the crown, and both of them trust you less afterward.
 
 ## What's proved
 
-Except for the line that serves your cut, the proofs stop short of the keyboard and the screen. For every rule here, it's only tested that the rest of what you type is read correctly, that your own probes and pick are the ones played, and that what's printed is true to the game. Each rule also names any other part of it that's only tested.
+`stet prove` shows that these rules hold in every party. They're about the game's inner workings, and only the rule for serving reaches as far as what you type. A poor slice here is one that's worth under half of an even share, as NOTES.md defines it.
 
-- **The slices.** The three slices cover the whole cake, and no two overlap. Everyone gets a different one, which is the one that was chosen in their turn. Choosing starts at the cutter's left, and the cutter is last.
-- **The crown.** Exactly one slice holds the bean, and the guest who gets it is the one who's crowned.
-- **The bean.** In every cake of a party, the bean is found where that cake was baked with it, and every probe felt it truthfully. That baking can put it in any spot is only tested.
-- **A computer guest's pick.** No computer guest passes over a slice that it expects more points from, by its own tastes and beliefs. Those beliefs come from its own probes, and from reading the cut with its own trust in the cutter. No cut, however misleading, makes it rule out a spot that its probes allow, or believe in one that they don't.
-- **Reading a cut.** Whatever a reader has felt, and however much they trust the cutter, a cut never raises their chance for a slice that's worth an even share or more. A cut into three slices of equal worth changes nobody's chances, and no computer guest's pick. A slice counts as suspicious just when it's worth under half of an even share. That a poor slice does draw belief, and how much, is only tested.
-- **Trust.** However long the party, each computer guest acts on its own trust in the cutter. Only that cutter's earlier cuts have moved it, once each, by the rule in NOTES.md. It never falls below where it started unless that cutter has cut a suspicious slice with the bean elsewhere, which an honest cutter can do too. A cut raises it just when the bean was in a suspicious slice, unless it's at 90% already. A cut lowers it just when there was such a slice and the bean was in none, unless it's at 0%. Three things are only tested: where it starts, that the slices that the game points out are the suspicious ones, and that the help's words match this rule.
-- **Computer guests don't peek.** To probe, cut or pick, a computer guest is handed just its own probes, what the table can see, and random numbers that nobody else's probes can affect. What it decides is what's played, with no second try. Those numbers come from the same seed as the cake, and it's only tested that they give nothing away about the bean.
-- **You can't peek either.** While a cake is played, the only probes that reach you are real ones, at spots that you asked for.
-- **Probing.** A guest probes until they've used their allowance or know where the bean is, and no longer. A computer guest only tries a spot that, at worst, leaves the fewest places for the bean. Three things are only tested: counting those places, that equally good spots are equally likely, and that the allowance is four for the cutter and two for the others.
-- **Tricks.** A computer cutter who has felt only crumbs plans no trick, and never plans a decoy at a spot where its probes allow the bean. That the cut fits the plan is only tested.
-- **Scores.** A guest scores their own slice's toppings by their own taste, and the crown's points if it holds the bean. Scores add up from cake to cake, and the winners are just those with the best score.
-- **The recap's verdicts.** A cut is only said to hint at the bean, or to give it away, if it would draw more of an onlooker's belief to the bean's slice than to any other. It's only said to point the wrong way if it would draw more to an empty slice. How much it draws, and how much each verdict takes, is only tested.
-- **What would have happened.** The recap replays the picks as if nobody had read the cut. That replay never gives one slice to two guests. If you chose first, that pick stands, and each computer guest picks from what would be left, by their own probes and tastes.
-- **A forecast doesn't peek.** It's made from just your own probes and what the table can see. The recap's sentence about the best cut is the same wherever the bean was, among the spots that those probes allow, and whatever the guests felt or picked.
-- **What happens was never forecast at 0%.** Nor was what doesn't happen forecast at 100%. That goes for who gets each slice, whether you're crowned and whether the guests are fooled. A forecast never rounds a chance to 0% or 100%. The proof takes two things from tests: that `think` uses the same cake, guests, trust, probes and cut that are then played, and that the game's list of ways that a guest may have probed is complete. How big the chances are, and the expected points, are only tested.
-- **Going back.** `best` only ever goes back to a cut that you tried on this cake. That it's the best of them, and the first of equals, is only tested.
-- **Serving.** When you cut, the slices are picked from the cut that was shown last, and only if the last line that the game read from you has the one word `serve` or `s`, in either case, with nothing but white space and commas around it. That such a line always does serve a cut that you've tried is only tested.
-
-The proofs don't say that a cake is ever finished, or that the game can't crash. They rely on a lookup of a guest's liking for a topping, which is only tested.
+- **Slices.** The three slices cover the whole cake, and no two overlap. Everyone gets a different one, and the cutter chooses last.
+- **The bean.** It stays where it was baked, and every probe feels it truthfully. Exactly one slice holds it, and whoever gets that slice is crowned.
+- **Scores.** A guest scores their own slice by their own taste, plus the crown if it holds the bean. Scores add up from cake to cake, and the winners are those with the best.
+- **Probing.** A guest probes until they've used their allowance or know where the bean is. A computer guest only tries a spot that leaves the fewest places for the bean at worst.
+- **No peeking.** A computer guest decides from just its own probes, what the table can see, and dice that nobody else's probes affect. While a cake is played, you're only handed probes that you asked for.
+- **Picks.** A computer guest never passes over a slice that it values more, by its own tastes and beliefs. It believes that the bean may be at just those spots that its probes allow.
+- **Tricks.** A computer cutter who has felt only crumbs plans no trick. It never plans a decoy at a spot where its probes allow the bean.
+- **Reading a cut.** A cut never raises a reader's chance for a slice that's worth an even share or more. Three slices of equal worth change no computer guest's mind.
+- **Trust.** Only a cutter's own cuts move the trust in them. It rises when the bean was in a poor slice, and falls when there was a poor slice and the bean was in none, within 0% and 90%. Otherwise it stays put.
+- **Forecasts.** A forecast uses only your own probes and what the table can see. It never gives 0% to what then happens, nor 100% to what doesn't. That rests on two facts about forecasts that are only tested.
+- **Serving.** `best` only goes back to a cut that you tried on this cake. The cut that's served is the one that was shown last, and only a line whose one word is `serve` or `s` serves it.
+- **The recap.** It only says that a cut showed the bean if the bean's slice would draw the most of an onlooker's belief, and that it pointed the wrong way if an empty slice would draw more. Its replay of the picks never gives one slice to two guests. What it says of your best cut uses no hindsight.
 
 ## What's only tested
 
-Besides what's named above:
+`stet test --scripts` tries these on examples, and nothing proves them.
 
-- That computer guests act the same when only your probes differ, or when the bean is moved and their own knives can't tell.
-- Which cut computer guests choose, and how often they try a trick.
-- That a forecast's numbers agree with a plain version, and with how real cakes turn out.
-- That thinking changes nothing else in a party, including where `best` goes.
-- That the recap finds the best cut, and that 99 cakes take under two seconds.
-- The rest of the recap.
-- That a party can be played to its end, whatever else is typed, and that a seed repeats it.
-- That reading the cuts scores more than ignoring them, over 300 simulated parties.
+- **The keyboard and the screen.** What you type is read correctly, and your probes and pick are the ones that are played. What's printed is true to the game, including the help and the slices that it calls poor. `serve` always does serve a cut that you've tried.
+- **Finishing.** A party can be played to its end without a crash, and a seed repeats it. A party of 99 cakes takes under two seconds.
+- **What the proofs start from.** The tests check each guest's liking for a topping, their first trust, their allowance of probes, and the count of places that a probe leaves.
+- **The dice.** The bean can be baked into any spot, and equally good probes are equally likely. The dice give nothing away, so a computer guest acts the same wherever the bean is, until its own knife can tell.
+- **Computer cuts.** A cut fits its cutter's plan, and each character tries tricks as often as it should.
+- **Reading a cut.** A poor slice draws as much belief as NOTES.md says. Over 300 parties, reading the cuts scores more than ignoring them.
+- **Forecasts.** Their chances and points are right, and thinking changes nothing else. The proof about 0% and 100% takes two facts from tests: `think` forecasts the cake that's then played, and the game lists every way that a guest may have probed.
+- **The best cut.** `best` finds the best of your tries, and the recap finds the best of all cuts.
+- **The rest of the recap.** Its tables, its other sentences and the thresholds for its verdicts are right.
 
-## What's checked as it runs
-
-`--cakes` and each answer are checked as they're read. Some indexes, sums and preconditions inside the game are checked too, such as that a guest has a slice left to pick. Only a bug could fail one of those, and it would stop the game.
+As the game runs, it checks `--cakes` and each answer. It also checks some of its own indexes, sums and preconditions. Only a bug could fail one of those, and that would stop the game.
 
 ## The code
 
-src/round.stet plays one cake, and states most of the rules. src/party.stet states those that span cakes, and src/main.stet those about what reaches the player. src/reading.stet infers the bean from a cut, src/belief.stet values slices, and src/cutting.stet plans cuts. src/forecast.stet forecasts the player's cuts, over the turns with the knife that src/findings.stet lists, and src/thinking.stet words the result. Only src/main.stet and src/dialog.stet read or print. NOTES.md has the finer rules.
+- src/round.stet plays one cake, and states most of the rules. src/party.stet states those that span cakes.
+- src/reading.stet infers the bean from a cut, src/belief.stet values slices, and src/cutting.stet plans cuts.
+- src/forecast.stet forecasts the player's cuts, over the turns with the knife that src/findings.stet lists.
+- Only src/main.stet and src/dialog.stet read or print. The words come from src/story.stet, src/thinking.stet and src/recap.stet.
+- src/proofs has the longer lemmas. A module's tests lie beside it, and src/play_*.tests play the whole game, with a file for each rule.
+
+NOTES.md has the finer rules.
