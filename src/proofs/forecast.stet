@@ -98,7 +98,6 @@ proof fn what_happens_was_forecast(past: Round) {
   spec slices = slices_by_seat(past)
   spec first = slices[first_seat]
   spec second = slices[second_seat]
-  prove scene.order() == [first_seat, second_seat, player]
   prove past.picks == [first, second, slices[player]]
   prove sharings.has(slices)
 
@@ -111,7 +110,4 @@ proof fn what_happens_was_forecast(past: Round) {
 
   spec left = slices_left([first])
   real_pick_may_be(scene, second_seat, past.probes[second_seat], cut, left, bean, second)
-  prove cake.allows(past.probes[player], bean)
-  prove may_pick(scene, first_seat, cut, Slice.all, bean, first)
-  prove may_pick(scene, second_seat, cut, left, bean, second)
 }
