@@ -1,8 +1,6 @@
 // Why whatever really happens to a cake is among the outcomes that were forecast.
 part of forecast
 
-import arrays
-
 spec fn values_after(scene: Scene, seat: Seat, cut: Cut, possible: Spots) -> [Int; 3] {
   opaque
   eaten = per_slice(slice => u32(scene.topping_points(seat, cut, slice)))
@@ -83,7 +81,7 @@ proof fn real_pick_may_be(
 }
 
 spec fn slices_by_seat(past: Round) -> [Slice; seat_count] {
-  arrays.map(guests.seats, seat => past.slice_of(seat))
+  [past.slice_of(player), past.slice_of(first_seat), past.slice_of(second_seat)]
 }
 
 proof fn what_happens_was_forecast(past: Round) {
